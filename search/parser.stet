@@ -1,0 +1,63 @@
+// The caller's parser, and the copies of its states that the search works on.
+
+import ./steps { Step, Token }
+
+// The caller's name for one of its parser states, such as an index into a table of them.
+pub type StateId = u64
+
+// The callbacks of the caller's parser. The same tokens must always get the same answers.
+pub port Parser {
+  // Makes a new state that's equal to `state`, and that can be fed without changing it.
+  copy_state(state: StateId) -> StateId
+
+  // Gives a copied state one token, or none for the end of the input, and says whether it was
+  // accepted. After a rejection or the end of the input, the state is only released.
+  feed(state: StateId, token: Token?) -> Bool
+
+  // Frees a copied state. It's called exactly once for each copy.
+  release(state: StateId)
+
+  // A hash of the whole state, or none if the parser has no such thing. Searches are merged when
+  // their states have the same fingerprint, so those states have to accept the same input.
+  fingerprint(state: StateId) readonly -> u64?
+}
+
+// A copy of a parser state. Its cleanup is for a call that's aborted, as when a callback fails.
+// Otherwise end it with `release`.
+pub unique type Scratch { id: StateId } cleanup Parser.release(id)
+
+pub fn Scratch.of(state: StateId) -> Scratch { Scratch { id: Parser.copy_state(state) } }
+
+pub fn Scratch.fork(self) -> Scratch { Scratch.of(@id) }
+
+pub fn Scratch.release(take self) {
+  // A cleanup whose callback fails is run again, which would release the state twice.
+  id = @id
+  @cancel_cleanup()
+  Parser.release(id)
+}
+
+pub fn Scratch.fingerprint(self) -> u64? { Parser.fingerprint(@id) }
+
+pub fn Scratch.feed(self, token: Token?) -> Bool { Parser.feed(@id, token) }
+
+// Takes the steps in order, and returns false if the parser rejects one.
+pub fn Scratch.follow(self, steps: [Step]) -> Bool {
+  for step in steps {
+    if step.fed() is some(token) and not @feed(token) { return false }
+  }
+
+  true
+}
+
+// Feeds the input from position `start` up to `limit`, and returns the position of the token that
+// was rejected, or else `limit`. The end of the input counts as a token, at `tokens.size`.
+pub fn Scratch.parse(self, tokens: [Token], start: Size, limit: Size) -> Size {
+  require start <= limit <= tokens.size + 1
+
+  for position in start..limit {
+    if not @feed(tokens.get(position)) { return position }
+  }
+
+  limit
+}

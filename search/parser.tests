@@ -1,0 +1,35 @@
+import ./fakes { origin, parser_after, steps_of, tokens_of }
+
+with Parser = parser_after("(n")
+
+test "a fork is fed and released without changing its source" {
+  source = Scratch.of(origin)
+  fork = source.fork()
+  expect fork.follow(steps_of("i)")) and fork.fingerprint() != source.fingerprint()
+  fork.release()
+  expect Parser.copies.size == 1 and not source.feed(none)
+  source.release()
+  expect Parser.copies.is_empty() and Parser.release.calls.size == 2
+}
+
+test "a copy that's dropped is released" {
+  _ = Scratch.of(origin)
+  expect Parser.copies.is_empty() and Parser.release.calls.size == 1
+}
+
+test "following steps skips deleted tokens, and stops at a rejected one" {
+  expect Scratch.of(origin).follow(steps_of("d? i+ an"))
+  expect not Scratch.of(origin).follow(steps_of("i+ a+ an"))
+}
+
+fn parse(text: Str, start: Size, limit: Size) -> Size uses Parser {
+  Scratch.of(origin).parse(tokens_of(text), start, limit)
+}
+
+test parse {
+  "+n)", 0, 4  => 4
+  "+n", 0, 3   => 2
+  "+n?)", 0, 5 => 2
+  "+n?)", 0, 1 => 1
+  "+n?)", 3, 5 => 5
+}
