@@ -1,5 +1,6 @@
 // A fake parser for the tests, which panics if its states are misused.
 
+import ./input { Input, Options }
 import ./parser { Parser, StateId }
 import ./steps { Step, Token, TokenCosts }
 
@@ -100,4 +101,8 @@ pub FakeParser is Parser {
     current = @usable_copy(state)
     u64(current.depth * 256 + current.mode)
   }
+}
+
+pub fn input_of(text: Str, options: Options = Options {}) -> Input {
+  Input { tokens: tokens_of(text), costs: unit_costs, options }
 }

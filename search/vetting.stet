@@ -1,0 +1,58 @@
+// Decides what the caller is shown. The search only proposes steps, and each proposal is replayed,
+// priced and ranked here, so that neither a slip in the search nor a bad fingerprint can get a
+// wrong repair through.
+
+import ./input { Input }
+import ./parser { Scratch, StateId }
+import ./steps { Step }
+
+// A way to get past a syntax error.
+pub data Repair {
+  // What to do from the point of failure, up to the last edit.
+  steps: List<Step>,
+  // The total cost of the insertions and deletions.
+  cost: Int,
+  // How far parsing then gets, in tokens from the point of failure, up to the `lookahead`. The end
+  // of the input counts as one more token.
+  reach: Size,
+}
+
+// The parser rejected tokens that should have worked. Either its copies aren't independent, or two
+// different states have the same fingerprint, or a run was given another state than the one before.
+pub data InconsistentParser {}
+
+InconsistentParser is Shown {
+  fn text(self) -> Text {
+    "the parser's answers disagree: check its copies and its fingerprints"
+  }
+}
+
+// Replays the steps on a new copy of `origin`, and returns none unless they repair the error.
+pub fn vet(origin: StateId, input: Input, steps: [Step]) -> Repair? {
+  start = steps.count(step => step.consumed() is not none)
+  target = input.target(start)
+
+  scratch = Scratch.of(origin)
+  stop = if scratch.follow(steps) {
+    scratch.parse(input.tokens, start, max(target, input.horizon()))
+  } else {
+    0
+  }
+
+  scratch.release()
+
+  if stop < target { return none }
+  cost = steps.sum(step => step.cost(input.costs))
+  Repair { steps, cost, reach: min(stop, input.horizon()) }
+}
+
+// Returns a repair for each proposal, best first. Those that tie keep their order.
+pub fn vet_and_rank(origin: StateId, input: Input, proposals: [List<Step>]) -> List<Repair> {
+  var repairs = List<Repair>()
+  for steps in proposals {
+    repairs.push(vet(origin, input, steps) else fail InconsistentParser {})
+  }
+
+  repairs.sort_by(repair => (repair.cost, -repair.reach))
+  repairs
+}
