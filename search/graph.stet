@@ -1,0 +1,103 @@
+// The places that the search has reached, and the cheapest ways to each. It holds no parser
+// states, since any of them can be rebuilt by replaying a path.
+
+import ./steps { Step }
+
+// Where a path has got to, apart from the parser's state.
+pub data Place {
+  // The next token of the input.
+  position: Size = 0,
+  // How many tokens of the input have been accepted since the last edit.
+  accepted: Size = 0,
+  follows_deletion: Bool = false,
+}
+
+pub fn Place.after(self, step: Step) -> Place {
+  match step {
+    :insert(_) => Place { position: @position }
+    :delete(_) => Place { position: @position + 1, follows_deletion: true }
+    :advance(_) => Place { position: @position + 1, accepted: @accepted + 1 }
+  }
+}
+
+pub type NodeId = Size
+
+data Link { from: NodeId, step: Step }
+
+type Node {
+  place: Place,
+  cost: Int,
+  // How the node was first reached. Only the root has none.
+  first: Link?,
+  // The other ways to reach it at the same cost.
+  merged: List<Link> = [],
+}
+
+pub type Graph { nodes: List<Node>, by_state: Map<(Place, u64), NodeId> }
+
+pub fn Graph.new() -> Graph { Graph { nodes: [], by_state: Map() } }
+
+pub fn Graph.place(self, node: NodeId) -> Place { @nodes[node].place }
+pub fn Graph.cost(self, node: NodeId) -> Int { @nodes[node].cost }
+
+// Adds the point of failure.
+pub fn Graph.add_root(edit self, fingerprint: u64?) -> NodeId {
+  root = @nodes.size
+  if fingerprint is some(state) { @by_state[(Place {}, state)] = root }
+  @nodes.push(Node { place: Place {}, cost: 0, first: none })
+  root
+}
+
+// Records a step that brings a path's total to `cost`, and returns the node that it leads to.
+// Returns none if that was already reached, and so needs no more searching. Steps have to be added
+// in order of cost, so that the first way to a node is a cheapest one.
+pub fn Graph.add_step(
+  edit self,
+  from: NodeId,
+  step: Step,
+  cost: Int,
+  fingerprint: u64?,
+) -> NodeId? {
+  link = Link { from, step }
+  place = @place(from).after(step)
+  added = @nodes.size
+  if fingerprint is some(state) {
+    known = @by_state.get_or_insert((place, state), added)
+    if known != added {
+      if cost == @nodes[known].cost { @nodes[known].merged.push(link) }
+      return none
+    }
+  }
+
+  @nodes.push(Node { place, cost, first: link })
+  added
+}
+
+// The steps by which a node was first reached.
+pub fn Graph.first_path(self, node: NodeId) -> List<Step> { @paths(node, 1).remove(0) }
+
+// Up to `limit` of the cheapest paths to a node, beginning with the first that was found. Merging
+// can make their number exponential, so the rest are never looked at.
+pub fn Graph.paths(self, node: NodeId, limit: Size) -> List<List<Step>> {
+  var paths = List<List<Step>>()
+
+  // Each is a node, and the steps from there to the end, last first.
+  var branches: List<(NodeId, List<Step>)> = [(node, [])]
+  while paths.size < limit {
+    (start, ending) = branches.pop() else break
+    var at = start, steps = ending
+    while @nodes[at].first is some(link) {
+      if paths.size + 1 < limit {
+        for other in reverse @nodes[at].merged { branches.push((other.from, steps + [other.step])) }
+      }
+
+      steps.push(link.step)
+      at = link.from
+    }
+
+    steps.reverse()
+    paths.push(steps)
+  }
+
+  paths
+}

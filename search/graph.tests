@@ -1,0 +1,51 @@
+import ./fakes { steps_of }
+
+fn step(text: Str) -> Step { steps_of(text)[0] }
+
+test "paths that reach the same state at the same cost are merged, and all are kept" {
+  var graph = Graph.new()
+  root = graph.add_root(0)
+  operator = graph.add_step(root, step("i+"), 1, 1) else panic("it's new")
+  number = graph.add_step(operator, step("an"), 1, 0) else panic("it's new")
+  expect graph.add_step(root, step("i*"), 1, 1) is none
+
+  expect graph.place(number) == Place { position: 1, accepted: 1 } and graph.cost(number) == 1
+  expect graph.first_path(number) == steps_of("i+ an")
+  expect graph.paths(number, 9) == [steps_of("i+ an"), steps_of("i* an")]
+}
+
+test "a costlier path to a known state is dropped" {
+  var graph = Graph.new()
+  root = graph.add_root(0)
+  operator = graph.add_step(root, step("i+"), 1, 1) else panic("it's new")
+  expect graph.add_step(root, step("i*"), 2, 1) is none
+  expect graph.add_step(operator, step("in"), 2, 0) is none
+  expect graph.paths(operator, 9) == [steps_of("i+")] and graph.paths(root, 9) == [steps_of("")]
+}
+
+test "the same state at another place isn't merged" {
+  var graph = Graph.new()
+  root = graph.add_root(0)
+  expect graph.add_step(root, step("an"), 0, 0) is not none
+  expect graph.add_step(root, step("dn"), 1, 0) is not none
+}
+
+test "nothing is merged without a fingerprint" {
+  var graph = Graph.new()
+  root = graph.add_root(none)
+  expect graph.add_step(root, step("i+"), 1, none) is not none
+  expect graph.add_step(root, step("i*"), 1, none) is not none
+}
+
+test "a few of 2^100 paths are listed at once" {
+  var graph = Graph.new()
+  var last = graph.add_root(0)
+  for cost in 1..=100 {
+    from = last
+    last = graph.add_step(from, step("i+"), cost, u64(cost)) else panic("it's new")
+    expect graph.add_step(from, step("i*"), cost, u64(cost)) is none
+  }
+
+  paths = graph.paths(last, 5)
+  expect Set.of(paths).size == 5 and paths.all(path => path.size == 100)
+}
