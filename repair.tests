@@ -1,0 +1,81 @@
+import ./search/fakes { origin, parser_after, steps_of, tokens_of, unit_costs }
+import ./search/parser { Parser }
+import ./search/steps { Step }
+
+// Searches where the fake parser has accepted `before`, and `rest` is still to come.
+fn outcome_at(
+  before: Str,
+  rest: Str,
+  options: Options = Options {},
+  costs: [TokenCosts] = unit_costs,
+) -> Outcome {
+  var fake = parser_after(before), search = Search.new(tokens_of(rest), costs, options)
+  outcome = with Parser = edit fake { search.run(origin) }
+  expect fake.copies.is_empty()
+  outcome
+}
+
+fn Outcome.steps(self) -> List<List<Step>> {
+  :repaired(repairs) = self else return []
+  repairs.map(repair => repair.steps)
+}
+
+fn all_of(texts: [Str]) -> List<List<Step>> { texts.map(text => steps_of(text)) }
+
+test "a missing operator has three repairs, two of which were merged" {
+  expect outcome_at("n", "n+n").steps() == all_of(["dn", "i+", "i*"])
+}
+
+test "unclosed parentheses are closed at the end of the input" {
+  expect outcome_at("(((n", "")
+    == :repaired([Repair { steps: steps_of("i) i) i)"), cost: 3, reach: 1 }])
+}
+
+test "a token is replaced by an insertion and then a deletion, and never the other way round" {
+  expect outcome_at("n+", "?").steps() == all_of(["in d?"])
+}
+
+test "two errors that are close together get one repair" {
+  expect outcome_at("n", "?+?n").steps() == all_of(["d? a+ d?"])
+}
+
+test "of two repairs that cost the same, the one that gets further is first" {
+  // Both repairs cost 2. The deletions leave `)` unmatched.
+  var costs = copy unit_costs
+  costs[tokens_of("+")[0]].insert = 2
+  costs[tokens_of("*")[0]].insert = none
+  :repaired(repairs) = outcome_at("n", "(n+n+n)", costs: costs) else panic("it has repairs")
+  expect repairs == [
+    Repair { steps: steps_of("i+"), cost: 2, reach: 8 },
+    Repair { steps: steps_of("d( dn"), cost: 2, reach: 6 },
+  ]
+}
+
+test "a costlier repair is shown last, if it gets further" {
+  :repaired(repairs) = outcome_at("n", "?+n+n)") else panic("it has repairs")
+  expect repairs == [
+    Repair { steps: steps_of("d?"), cost: 1, reach: 5 },
+    Repair { steps: steps_of("d? a+ i("), cost: 2, reach: 7 },
+  ]
+  expect outcome_at("n", "?+n+n)", Options { extra_cost: 0 }).steps() == all_of(["d?"])
+}
+
+test "the caller's costs decide what's cheapest" {
+  var costs = copy unit_costs
+  costs[tokens_of("n")[0]].delete = 5
+  costs[tokens_of("+")[0]].insert = 2
+  expect outcome_at("n", "n", costs: costs).steps() == all_of(["i*"])
+}
+
+test "there's no repair if what's missing may not be inserted" {
+  costs = unit_costs.map(_ => TokenCosts { insert: none })
+  expect outcome_at("(n", "+n", costs: costs) == :no_repair
+}
+
+test "input that has no error needs no steps" {
+  expect outcome_at("n", "+n") == :repaired([Repair { steps: [], cost: 0, reach: 3 }])
+}
+
+test "a token that has no costs is refused" {
+  expect Search.new([0, 6], unit_costs, Options {}) fails UnknownToken { position: 1, token: 6 }
+}
