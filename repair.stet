@@ -4,7 +4,7 @@ import ./search/explorer { Explorer }
 import ./search/input { Input, Options }
 import ./search/parser { StateId }
 import ./search/steps { Token, TokenCosts }
-import ./search/vetting { InconsistentParser, Repair, vet_and_rank }
+import ./search/vetting { InconsistentParser, Repair, can_resume, vet_and_rank }
 
 // The input has a kind of token that the table of costs doesn't.
 pub data UnknownToken { position: Size, token: Token }
@@ -17,11 +17,20 @@ UnknownToken is Shown {
 pub type Outcome =
   // At least one repair, best first.
   | repaired(List<Repair>)
+  // No repair was found within the budget. This is the first position from which the parser, in
+  // the state that it's in, accepts the required tokens or finishes, or none if there isn't one.
+  | out_of_budget(Size?)
   // No insertions and deletions can help.
   | no_repair
+  | canceled
 
 // The search for the repairs of one syntax error. It holds no parser states between calls.
-pub type Search { input: Input, explorer: Explorer }
+pub type Search {
+  input: Input,
+  explorer: Explorer,
+  // Parsing can't resume at any position before this.
+  skipped: Size = 0,
+}
 
 // Prepares a search. `tokens` is the rest of the input, from the one that the parser rejected, and
 // is empty if the input ended too soon. `costs` has an entry for each kind of token.
@@ -38,10 +47,34 @@ export fn Search.new(tokens: [Token], costs: [TokenCosts], options: Options) -> 
 }
 
 // Searches from `state`, which is the parser's state before it was given the token that it
-// rejected. That state is only copied, and stays the caller's.
-export fn Search.run(edit self, state: StateId) -> Outcome fails InconsistentParser {
-  while not @explorer.is_finished(@input) { @explorer.make_move(state, @input) }
+// rejected. That state is only copied, and stays the caller's. Running an unfinished search again,
+// from an equal state, carries on where it stopped.
+//
+// `budget` is how many tokens the search may feed or delete. The edit that uses it up is seen
+// through, and checking the repairs or finding a place to resume comes on top. `is_canceled` is
+// asked often, and stops the run by returning true.
+export fn Search.run(edit self, state: StateId, budget: Size, is_canceled: fn() -> Bool) -> Outcome
+    fails InconsistentParser {
+  work_limit = @explorer.work + budget
+  while not @is_finished() and @explorer.work < work_limit {
+    if is_canceled() { return :canceled }
+    @explorer.make_move(state, @input, work_limit)
+  }
 
   repairs = vet_and_rank(state, @input, @explorer.proposals(@input))
-  if repairs.is_empty() { :no_repair } else { :repaired(repairs) }
+  if not repairs.is_empty() { return :repaired(repairs) }
+  if @is_finished() { :no_repair } else { @find_place_to_resume(state, is_canceled) }
+}
+
+// Whether the outcome is final. Until then, another run may find repairs, or better ones.
+export fn Search.is_finished(self) -> Bool { @explorer.is_finished(@input) }
+
+fn Search.find_place_to_resume(edit self, state: StateId, is_canceled: fn() -> Bool) -> Outcome {
+  while @skipped < @input.finish() {
+    if is_canceled() { return :canceled }
+    if can_resume(state, @input, @skipped) { return :out_of_budget(@skipped) }
+    @skipped += 1
+  }
+
+  :out_of_budget(none)
 }

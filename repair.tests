@@ -2,15 +2,18 @@ import ./search/fakes { origin, parser_after, steps_of, tokens_of, unit_costs }
 import ./search/parser { Parser }
 import ./search/steps { Step }
 
+const ample = 100_000
+
 // Searches where the fake parser has accepted `before`, and `rest` is still to come.
 fn outcome_at(
   before: Str,
   rest: Str,
   options: Options = Options {},
   costs: [TokenCosts] = unit_costs,
+  budget: Size = ample,
 ) -> Outcome {
   var fake = parser_after(before), search = Search.new(tokens_of(rest), costs, options)
-  outcome = with Parser = edit fake { search.run(origin) }
+  outcome = with Parser = edit fake { search.run(origin, budget, () => false) }
   expect fake.copies.is_empty()
   outcome
 }
@@ -78,4 +81,60 @@ test "input that has no error needs no steps" {
 
 test "a token that has no costs is refused" {
   expect Search.new([0, 6], unit_costs, Options {}) fails UnknownToken { position: 1, token: 6 }
+}
+
+fn search_of(rest: Str) -> Search { Search.new(tokens_of(rest), unit_costs, Options {}) }
+
+test "a search that runs out of budget gives the first place where parsing can resume" {
+  expect outcome_at("n", "??+n?+n+n", budget: each(0, 1, 20)) == :out_of_budget(5)
+}
+
+test "the end of the input is a place to resume only if the parser can finish there" {
+  expect outcome_at("n", "???", budget: 1) == :out_of_budget(3)
+  expect outcome_at("(n", "???", budget: 1) == :out_of_budget(none)
+}
+
+test "a search with no end stops at its budget" with Parser = parser_after("(n") {
+  var costs = copy unit_costs
+  costs[tokens_of(")")[0]].insert = none
+  var search = Search.new([], costs, Options {})
+  expect search.run(origin, 1000, () => false) == :out_of_budget(none)
+  expect 1000 <= Parser.feeds < 1050 and not search.is_finished()
+}
+
+test "repairs that were found before the budget ran out are returned"
+    with Parser = parser_after("n") {
+  var search = search_of("n+n")
+  expect search.run(origin, 2, () => false).steps() == all_of(["dn"])
+  expect not search.is_finished()
+  expect search.run(origin, ample, () => false).steps() == all_of(["dn", "i+", "i*"])
+  expect search.is_finished()
+}
+
+test "a canceled search has released its states, and can carry on"
+    with Parser = parser_after("((n") {
+  var search = search_of("?+"), asked = 0
+  cancel_at = each(1..=20)
+  outcome = search.run(origin, ample, () => {
+    asked += 1
+    asked == cancel_at
+  })
+
+  expect outcome == :canceled and asked == cancel_at and Parser.copies.is_empty()
+  expect search.run(origin, ample, () => false) == outcome_at("((n", "?+")
+}
+
+test "looking for a place to resume can be canceled" with Parser = parser_after("n") {
+  var search = search_of("?????+n")
+  expect search.run(origin, 0, () => Parser.feeds == 2) == :canceled
+  expect Parser.feeds == 2 and Parser.copies.is_empty()
+  expect search.run(origin, 0, () => false) == :out_of_budget(5)
+}
+
+test "a search that's continued from another state fails" with Parser = parser_after("((n") {
+  var search = search_of("")
+  expect search.run(origin, 7, () => false) == :out_of_budget(none)
+  Parser.start = parser_after("n+").start
+  expect search.run(origin, ample, () => false) fails InconsistentParser {}
+  expect Parser.copies.is_empty()
 }

@@ -37,6 +37,8 @@ pub type Explorer {
   graph: Graph,
   moves: Heap<Move>,
   shortlist: Shortlist,
+  // How many tokens have been fed or deleted so far, including those that were replayed.
+  pub readonly work: Int = 0,
 }
 
 pub fn Explorer.new(input: Input) -> Explorer {
@@ -68,29 +70,35 @@ pub fn Explorer.proposals(self, input: Input) -> List<List<Step>> {
   proposals
 }
 
-// Makes the cheapest move that's waiting.
-pub fn Explorer.make_move(edit self, origin: StateId, input: Input) {
+// Makes the cheapest move that's waiting. It always tries one edit, so that any budget makes
+// progress, and leaves the others for later once `work` has reached `work_limit`.
+pub fn Explorer.make_move(edit self, origin: StateId, input: Input, work_limit: Int) {
   move = @moves.pop(comes_before) else panic("the search is finished")
-  var scratch = Scratch.of(origin)
+  scratch = Scratch.of(origin)
   is_rebuilt = match move.action {
     :start => true
-    :delete(node) | :insert(node, _) => scratch.follow(@graph.first_path(node))
+    :delete(node) | :insert(node, _) => {
+      path = @graph.first_path(node)
+      @work += path.size
+      scratch.follow(path)
+    }
   }
 
-  if is_rebuilt { @act(move, scratch, input) }
+  if is_rebuilt { @act(move, scratch, input, work_limit) }
   scratch.release()
   if not is_rebuilt { fail InconsistentParser {} }
 }
 
 // `scratch` is the state at the move's node.
-fn Explorer.act(edit self, move: Move, scratch: Scratch, input: Input) {
+fn Explorer.act(edit self, move: Move, scratch: Scratch, input: Input, work_limit: Int) {
   match move.action {
     :start => @advance_from(@graph.add_root(scratch.fingerprint()), scratch, input)
     :delete(node) => {
       step = Step.delete(input.tokens[@graph.place(node).position])
+      @work += 1
       @search_after(node, step, move.cost, scratch, input)
     }
-    :insert(node, first) => @try_insertions(node, first, move.cost, scratch, input)
+    :insert(node, first) => @try_insertions(node, first, move.cost, scratch, input, work_limit)
   }
 }
 
@@ -101,14 +109,17 @@ fn Explorer.try_insertions(
   cost: Int,
   scratch: Scratch,
   input: Input,
+  work_limit: Int,
 ) {
   var next = first
   while next < @insertions.size and @insertions[next].cost == @insertions[first].cost {
     token = @insertions[next].token
     fork = scratch.fork()
+    @work += 1
     if fork.feed(token) { @search_after(node, :insert(token), cost, fork, input) }
     fork.release()
     next += 1
+    if @work >= work_limit { break }
   }
 
   @queue_insertions(node, next)
@@ -135,6 +146,7 @@ fn Explorer.advance_from(edit self, start: NodeId, scratch: Scratch, input: Inpu
   while @graph.place(node).accepted < input.options.required {
     @queue_edits(node, input)
     next = input.tokens.get(@graph.place(node).position)
+    @work += 1
     if not scratch.feed(next) { return }
 
     token = next else {
@@ -147,6 +159,7 @@ fn Explorer.advance_from(edit self, start: NodeId, scratch: Scratch, input: Inpu
 
   position = min(@graph.place(node).position, input.horizon())
   reach = scratch.parse(input.tokens, position, input.horizon())
+  @work += min(reach + 1, input.horizon()) - position
   @shortlist.offer(Goal { node, cost, reach }, input)
 }
 

@@ -56,3 +56,12 @@ pub fn vet_and_rank(origin: StateId, input: Input, proposals: [List<Step>]) -> L
   repairs.sort_by(repair => (repair.cost, -repair.reach))
   repairs
 }
+
+// Whether parsing can continue if the tokens before `position` are skipped.
+pub fn can_resume(origin: StateId, input: Input, position: Size) -> Bool {
+  target = input.target(position)
+  scratch = Scratch.of(origin)
+  stop = scratch.parse(input.tokens, position, target)
+  scratch.release()
+  stop == target
+}
