@@ -29,7 +29,10 @@ InconsistentParser is Shown {
 
 // Replays the steps on a new copy of `origin`, and returns none unless they repair the error.
 pub fn vet(origin: StateId, input: Input, steps: [Step]) -> Repair? {
-  start = steps.count(step => step.consumed() is not none)
+  consumed = steps.filter_map(step => step.consumed())
+  if input.tokens.first_items(consumed.size) != consumed { return none }
+
+  start = consumed.size
   target = input.target(start)
 
   scratch = Scratch.of(origin)

@@ -23,6 +23,9 @@ test vetted {
   "n+", "i+ an a+ in"           => (2, 3)
   // The steps themselves have to be accepted.
   "+n", "i)"                    => none
+  // And they have to fit the input.
+  "?", "dn"                     => none
+  "", "d?"                      => none
   // The reach is cut off at the lookahead, and the required tokens aren't.
   "n+n+n+n+n", "i+"             => (1, 6)
   "?????+n?", "d? d? d? d? d?"  => none
