@@ -27,14 +27,19 @@ pub fn steps_of(text: Str) -> List<Step> {
 
 pub data State { mode: u8 = 0, depth: Size = 0 }
 
+// One mode of a finite automaton: the mode after each kind of token, and whether it can end.
+pub data Mode { next: List<u8?>, can_end: Bool }
+
 // `arithmetic` has numbers, two operators and parentheses.
-pub type Grammar = arithmetic
+pub type Grammar = arithmetic | automaton(List<Mode>)
 
 const wants_operand: u8 = 0
 const wants_operator: u8 = 1
 
 // The state after `token`, or none if it's rejected.
 pub fn Grammar.next(self, state: State, token: Token) -> State? {
+  if self is :automaton(modes) { return State { mode: try modes[state.mode].next[token] } }
+
   match (state.mode == wants_operand, alphabet[token]) {
     (true, 'n') => State { ..state, mode: wants_operator }
     (true, '(') => State { ..state, depth: state.depth + 1 }
@@ -45,15 +50,22 @@ pub fn Grammar.next(self, state: State, token: Token) -> State? {
 }
 
 pub fn Grammar.can_end(self, state: State) -> Bool {
-  state.mode == wants_operator and state.depth == 0
+  match self {
+    :arithmetic => state.mode == wants_operator and state.depth == 0
+    :automaton(modes) => modes[state.mode].can_end
+  }
 }
 
 // The id of the caller's own state.
 pub const origin: StateId = 0
 
+// `colliding` gives every state the same one.
+pub type Fingerprints = exact | absent | colliding
+
 pub data FakeParser {
   grammar: Grammar = :arithmetic,
   start: State = State {},
+  fingerprints: Fingerprints = :exact,
   // The copies that haven't been released. One that has rejected a token, or ended, is none.
   copies: Map<StateId, State?> = Map(),
   last_id: StateId = origin,
@@ -99,7 +111,11 @@ pub FakeParser is Parser {
 
   fn fingerprint(self, state: StateId) -> u64? {
     current = @usable_copy(state)
-    u64(current.depth * 256 + current.mode)
+    match @fingerprints {
+      :exact => u64(current.depth * 256 + current.mode)
+      :absent => none
+      :colliding => 0
+    }
   }
 }
 

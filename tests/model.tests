@@ -1,0 +1,184 @@
+// Compares the library with a model that tries every sequence of steps, on random grammars.
+
+import random
+import /repair { Outcome, Search }
+import /search/fakes { FakeParser, Fingerprints, Grammar, Mode, State, origin }
+import /search/input { Options }
+import /search/parser { Parser }
+import /search/steps { Step, Token, TokenCosts }
+import /search/vetting { InconsistentParser, Repair }
+
+data Case {
+  grammar: Grammar,
+  start: State,
+  tokens: List<Token>,
+  costs: List<TokenCosts>,
+  options: Options,
+}
+
+fn random_automaton(edit rng: random.Rng, kinds: Size) -> Grammar {
+  size = 2 + rng.below(5)
+  modes = List.filled_by(size, _ => Mode {
+    next: List.filled_by(kinds, _ => if rng.below(2) == 0 { u8(rng.below(size)) } else { none }),
+    can_end: rng.below(3) == 0,
+  })
+
+  :automaton(modes)
+}
+
+fn random_case(seed: u64) -> Case {
+  var rng = random.new(seed)
+  is_arithmetic = rng.below(3) == 0
+  kinds = if is_arithmetic { 6 } else { 2 + rng.below(3) }
+  Case {
+    grammar: if is_arithmetic { :arithmetic } else { random_automaton(edit rng, kinds) },
+    start: State { mode: u8(rng.below(2)), depth: if is_arithmetic { rng.below(3) } else { 0 } },
+    tokens: List.filled_by(rng.below(9), _ => u32(rng.below(kinds))),
+    costs: List.filled_by(kinds, _ => TokenCosts {
+      insert: if rng.below(6) == 0 { none } else { u32(1 + rng.below(4) / 3) },
+      delete: u32(1 + rng.below(4) / 3),
+    }),
+    options: Options {
+      required: 1 + rng.below(3),
+      lookahead: rng.below(14),
+      max_repairs: [1, 2, 3, 1000][rng.below(4)],
+      extra_cost: u32(rng.below(3)),
+    },
+  }
+}
+
+// How many tokens the parser accepts from `position` on. The end of the input counts as one.
+fn Case.accepted(self, state: State, position: Size) -> Int {
+  token = @tokens.get(position) else return if @grammar.can_end(state) { 1 } else { 0 }
+  next = @grammar.next(state, token) else return 0
+  1 + @accepted(next, position + 1)
+}
+
+fn Case.can_continue(self, state: State, position: Size) -> Bool {
+  accepted = @accepted(state, position)
+  accepted >= @options.required or position + accepted > @tokens.size
+}
+
+// The model only looks at repairs up to this cost.
+const max_cost = 4
+
+// Every repair that begins with `steps`, which end in an edit and leave the parser at `position`.
+fn Case.repairs_after(
+  self,
+  steps: [Step],
+  cost: Int,
+  start: State,
+  position: Size,
+) -> List<Repair> {
+  if cost > max_cost { return [] }
+
+  var repairs = List<Repair>(), path = copy steps, state = start
+  if @can_continue(start, position) {
+    reach = min(position + @accepted(start, position), @options.lookahead)
+    repairs.push(Repair { steps, cost, reach })
+  }
+
+  // An edit that came after the required tokens would belong to the next error.
+  for at in position..position + @options.required {
+    for kind, costs in @costs {
+      price = costs.insert else continue
+      next = @grammar.next(state, u32(kind)) else continue
+      if path.last() is some(:delete(_)) { continue }
+      repairs.append(@repairs_after(path + [Step.insert(u32(kind))], cost + price, next, at))
+    }
+
+    token = @tokens.get(at) else break
+    price = @costs[token].delete
+    repairs.append(@repairs_after(path + [Step.delete(token)], cost + price, state, at + 1))
+    state = @grammar.next(state, token) else break
+    path.push(:advance(token))
+  }
+
+  repairs
+}
+
+// The repairs that are worth showing, best first.
+fn Case.expected(self) -> List<Repair> {
+  all = @repairs_after([], 0, @start, 0)
+  cheapest = all.map(repair => repair.cost).min() else return []
+  all
+    .filter(repair => repair.cost <= cheapest + @options.extra_cost)
+    .filter(repair => all.all(other => other.cost >= repair.cost or other.reach < repair.reach))
+    .sorted_by(repair => (repair.cost, -repair.reach))
+}
+
+// Gives one search each of the budgets in turn, and returns the last outcome.
+fn Case.run(self, budgets: [Size], fingerprints: Fingerprints = :exact) -> Outcome {
+  var fake = FakeParser { grammar: @grammar, start: @start, fingerprints }
+  var search = Search.new(@tokens, @costs, @options), outcome = Outcome.canceled
+  for budget in budgets {
+    outcome = with Parser = edit fake { search.run(origin, budget, () => false) }
+    expect fake.copies.is_empty()
+    if search.is_finished() { break }
+  }
+
+  outcome
+}
+
+fn repairs_in(outcome: Outcome) -> List<Repair> {
+  if outcome is :repaired(repairs) { repairs } else { [] }
+}
+
+fn scores(repairs: [Repair]) -> List<(Int, Size)> { repairs.map(each => (each.cost, each.reach)) }
+
+// This is enough for every repair up to `max_cost`, even with no merging.
+const ample = 20_000
+
+test "the repairs are the model's best, with or without merging" (seed: u64) {
+  case = random_case(seed)
+  expected = case.expected()
+  outcome = case.run([ample], each(Fingerprints.exact, :absent))
+  found = repairs_in(outcome).filter(repair => repair.cost <= max_cost)
+
+  // The model doesn't say which of the repairs that tie are shown.
+  expect scores(found) == scores(expected.first_items(case.options.max_repairs))
+  expect found.all(repair => expected.has(repair)) and Set.of(found).size == found.size
+  expect repairs_in(outcome).size <= case.options.max_repairs
+}
+
+test "a search that's run a little at a time ends the same way" (seed: u64, budget: u8) {
+  case = random_case(seed)
+  if case.expected().is_empty() { return }
+  expect case.run(List.filled(ample, 1 + budget % 8)) == case.run([ample])
+}
+
+test "with no budget, the place to resume is the first that works" (seed: u64) {
+  case = random_case(seed)
+  places = List.filled_by(case.tokens.size + 1, at => at)
+  expect case.run([0]) == :out_of_budget(places.find_where(at => case.can_continue(case.start, at)))
+}
+
+// Whether the steps fit the input, and let the parser continue.
+fn Case.is_repaired_by(self, steps: [Step]) -> Bool {
+  var state = @start, position = 0
+  for step in steps {
+    if step is :delete(token) | :advance(token) {
+      if @tokens.get(position) != token { return false }
+      position += 1
+    }
+
+    if step is :insert(token) | :advance(token) {
+      state = @grammar.next(state, token) else return false
+    }
+  }
+
+  @can_continue(state, position)
+}
+
+test "no budget and no bad fingerprint lets a wrong repair through" (seed: u64, budget: u8) {
+  case = random_case(seed)
+  fingerprints = each(Fingerprints.all)
+  outcome = case.run([budget], fingerprints) catch InconsistentParser(_) {
+    expect fingerprints == :colliding
+    return
+  }
+
+  repairs = repairs_in(outcome)
+  expect repairs.all(repair => case.is_repaired_by(repair.steps))
+  expect repairs.map(repair => repair.cost).is_sorted()
+}
