@@ -28,6 +28,10 @@ impl Kind {
         Name, Number, Let, While, Unknown,
     ];
 
+    pub fn from_number(number: u32) -> Kind {
+        Kind::ALL[number as usize]
+    }
+
     /// How the token is written, if there's only one way.
     pub fn spelling(self) -> Option<&'static str> {
         Some(match self {

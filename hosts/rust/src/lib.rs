@@ -1,3 +1,16 @@
 //! A syntax checker for a tiny language, which shows how to call the repair library.
+pub mod copies;
 pub mod grammar;
 pub mod lexer;
+pub mod messages;
+pub mod recovery;
+
+/// Enough for several edits in one place.
+pub const BUDGET: usize = 100_000;
+
+/// Returns a message for each syntax error.
+pub fn check(source: &str, budget: usize) -> Result<Vec<String>, Box<dyn std::error::Error>> {
+    let tokens = lexer::lex(source);
+    let errors = recovery::find_errors(&tokens, budget)?;
+    Ok(errors.iter().map(|error| messages::describe(error, &tokens)).collect())
+}

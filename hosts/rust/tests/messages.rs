@@ -1,0 +1,57 @@
+//! What a user of the checker sees.
+use std::process::Command;
+use tiny::{check, BUDGET};
+
+fn messages(source: &str) -> Vec<String> {
+    check(source, BUDGET).unwrap()
+}
+
+#[test]
+fn the_command_reports_every_mistake_in_the_sample() {
+    let output =
+        Command::new(env!("CARGO_BIN_EXE_tiny")).arg("samples/mistakes.tiny").output().unwrap();
+    let expected = "\
+2:1: unexpected `let`
+  try: insert `;`
+2:31: unexpected `;`
+  try: insert `)`
+4:15: unexpected `area`
+  try: insert `,`
+  try: insert `+`
+  try: insert `*`
+5:7: unexpected `=`
+  try: insert a name
+unexpected end of file
+  try: insert `}`
+";
+    assert_eq!(String::from_utf8(output.stdout).unwrap(), expected);
+    assert_eq!(output.status.code(), Some(1));
+}
+
+#[test]
+fn a_valid_program_has_no_messages() {
+    assert!(messages("while x < 3 { f(x); }").is_empty());
+}
+
+#[test]
+fn a_repair_can_have_edits_on_both_sides_of_a_token() {
+    assert_eq!(
+        messages("let x = [1];"),
+        ["1:9: unexpected `[`\n  try: delete `[`, keep `1`, delete `]`"]
+    );
+}
+
+#[test]
+fn checking_resumes_after_a_stretch_that_is_too_costly_to_repair() {
+    let expected = [
+        "2:1: unexpected `$`\n  no repair found, so skipping to 3:1",
+        "3:12: unexpected `1`\n  try: insert `=`",
+    ];
+    assert_eq!(messages(&format!("f();\n{}\ng(); let x 1;", "$".repeat(50))), expected);
+}
+
+#[test]
+fn checking_stops_if_there_is_nowhere_to_resume() {
+    let expected = ["unexpected end of file\n  no repair found, so the rest isn't checked"];
+    assert_eq!(check("f((((1", 10).unwrap(), expected);
+}
