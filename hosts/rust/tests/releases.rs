@@ -1,0 +1,172 @@
+//! However a run ends, each copy is released exactly once.
+use std::cell::Cell;
+use std::collections::HashMap;
+use std::panic::{catch_unwind, AssertUnwindSafe};
+use std::sync::atomic::{AtomicBool, Ordering};
+use std::{sync::mpsc, thread};
+use stet_repair::stet::{BoxError, Error, Limits};
+use stet_repair::{Options, Outcome, Parser, Search};
+use tiny::{grammar::State, lexer::lex, lexer::Kind, recovery::costs};
+
+const ORIGIN: u64 = 0;
+
+/// Never reuses an id, and notes every misuse. It can make callbacks fail, counted from 0.
+struct Audit {
+    live: HashMap<u64, State>,
+    copies: u64,
+    most_live: usize,
+    misuses: Vec<u64>,
+    calls: Cell<usize>,
+    failing: std::ops::Range<usize>,
+    panics: bool,
+}
+
+impl Audit {
+    fn call(&self) -> Result<(), BoxError> {
+        let call = self.calls.replace(self.calls.get() + 1);
+        match (self.failing.contains(&call), self.panics) {
+            (false, _) => Ok(()),
+            (true, false) => Err("the callback failed".into()),
+            (true, true) => std::panic::resume_unwind(Box::new("the callback panicked")),
+        }
+    }
+
+    fn assert_balanced(&self) {
+        assert_eq!(self.live.keys().collect::<Vec<_>>(), [&ORIGIN], "{:?}", self.failing);
+        assert_eq!(self.misuses, [], "{:?}", self.failing);
+        assert!(self.most_live <= 2);
+    }
+}
+
+impl Parser for Audit {
+    fn copy_state(&mut self, id: u64) -> Result<u64, BoxError> {
+        self.call()?;
+        self.copies += 1;
+        self.live.insert(self.copies, self.live[&id].clone());
+        self.most_live = self.most_live.max(self.live.len() - 1);
+        Ok(self.copies)
+    }
+
+    fn feed(&mut self, id: u64, token: Option<u32>) -> Result<bool, BoxError> {
+        self.call()?;
+        assert_ne!(id, ORIGIN);
+        Ok(self.live.get_mut(&id).unwrap().feed(token.map(Kind::from_number)))
+    }
+
+    fn release(&mut self, id: u64) -> Result<(), BoxError> {
+        if id == ORIGIN || self.live.remove(&id).is_none() {
+            self.misuses.push(id);
+        }
+        self.call()
+    }
+
+    fn fingerprint(&self, _: u64) -> Result<Option<u64>, BoxError> {
+        self.call().map(|_| None)
+    }
+}
+
+/// A search at the first error in `source`, and the parser for it.
+fn at_error(source: &str) -> (Search, Audit) {
+    let (tokens, mut state) = (lex(source), State::start());
+    let rest = tokens.iter().skip_while(|token| state.feed(Some(token.kind)));
+    let numbers: Vec<u32> = rest.map(|token| token.kind as u32).collect();
+    let audit = Audit {
+        live: HashMap::from([(ORIGIN, state)]),
+        copies: 0,
+        most_live: 0,
+        misuses: Vec::new(),
+        calls: Cell::new(0),
+        failing: 0..0,
+        panics: false,
+    };
+    (Search::new(&numbers, &costs(), &Options::default()).unwrap(), audit)
+}
+
+/// One run that finds repairs, and one that ends with a place to resume.
+const RUNS: [(&str, usize); 2] = [("f((1 2;", 10_000), ("f(); $ $ $ g();", 30)];
+
+/// Fails each callback in turn, along with the `count - 1` that follow it.
+fn fail_each_callback(count: usize) {
+    for (source, budget) in RUNS {
+        let (mut search, mut whole) = at_error(source);
+        search.run(ORIGIN, budget, || Ok(false), &mut whole).unwrap();
+        whole.assert_balanced();
+
+        for (first, panics) in (0..whole.calls.get()).flat_map(|at| [(at, false), (at, true)]) {
+            let (mut search, mut audit) = at_error(source);
+            (audit.failing, audit.panics) = (first..first + count, panics);
+            let run = || search.run(ORIGIN, budget, || Ok(false), &mut audit);
+            match catch_unwind(AssertUnwindSafe(run)) {
+                Ok(result) => assert!(!panics && matches!(result, Err(Error::Call(_)))),
+                Err(_) => assert!(panics),
+            }
+            audit.assert_balanced();
+        }
+    }
+}
+
+#[test]
+fn after_any_callback_fails_or_panics() {
+    fail_each_callback(1);
+}
+
+#[test]
+fn when_the_releases_after_a_failure_fail_too() {
+    fail_each_callback(1_000);
+}
+
+#[test]
+fn after_a_cancellation_at_any_point() {
+    for (source, budget) in RUNS {
+        for cancel_at in 1.. {
+            let ((mut search, mut audit), mut asked) = (at_error(source), 0);
+            let is_canceled = || {
+                asked += 1;
+                Ok(asked == cancel_at)
+            };
+            let outcome = search.run(ORIGIN, budget, is_canceled, &mut audit).unwrap();
+            audit.assert_balanced();
+            assert_eq!(outcome == Outcome::Canceled, asked == cancel_at);
+            if asked < cancel_at {
+                break;
+            }
+        }
+    }
+}
+
+fn hopeless() -> (Search, Audit) {
+    at_error(&format!("f{}", "(".repeat(100)))
+}
+
+#[test]
+fn after_another_thread_cancels() {
+    let (canceled, (started, has_started)) = (&AtomicBool::new(false), mpsc::channel());
+    thread::scope(|scope| {
+        for _ in 0..4 {
+            let mut started = Some(started.clone());
+            scope.spawn(move || {
+                let (mut search, mut audit) = hopeless();
+                let is_canceled = || {
+                    started.take().map(|sender| sender.send(()));
+                    Ok(canceled.load(Ordering::Relaxed))
+                };
+                let outcome = search.run(ORIGIN, 1 << 56, is_canceled, &mut audit);
+                assert_eq!(outcome.unwrap(), Outcome::Canceled);
+                audit.assert_balanced();
+            });
+        }
+        has_started.iter().take(4).for_each(drop);
+        canceled.store(true, Ordering::Relaxed);
+    });
+}
+
+#[test]
+fn after_the_memory_limit_is_reached() {
+    for bytes in (0..20_000).step_by(16).chain((1..20).map(|n| n * 100_000)) {
+        let (mut search, mut audit) = hopeless();
+        let limits = Limits::new().memory(bytes);
+        let result = limits.run(|| search.run(ORIGIN, 1 << 56, || Ok(false), &mut audit));
+        assert!(matches!(result, Err(Error::Call(_))));
+        audit.assert_balanced();
+    }
+}
