@@ -1,6 +1,7 @@
 //! Parses a whole file, and recovers from each error so as to find the next.
 use crate::{copies::Copies, grammar::State, lexer::Kind, lexer::Token};
 use std::error::Error;
+use std::time::{Duration, Instant};
 use stet_repair::{Options, Outcome, Search, Step, TokenCosts};
 
 /// The index of a token that the parser rejected, and what the search made of it.
@@ -20,6 +21,9 @@ pub fn costs() -> [TokenCosts; Kind::ALL.len()] {
     })
 }
 
+/// The budget counts tokens and not time, and a deeply nested state is slow to copy.
+const TIME_PER_ERROR: Duration = Duration::from_secs(10);
+
 /// `budget` is for each error.
 pub fn find_errors(tokens: &[Token], budget: usize) -> Result<Vec<SyntaxError>, Box<dyn Error>> {
     let numbers: Vec<u32> = tokens.iter().map(|token| token.kind as u32).collect();
@@ -31,7 +35,9 @@ pub fn find_errors(tokens: &[Token], budget: usize) -> Result<Vec<SyntaxError>, 
         }
 
         let mut search = Search::new(&numbers[next..], &costs(), &Options::default())?;
-        let outcome = search.run(Copies::ORIGIN, budget, || Ok(false), &mut Copies::of(&state))?;
+        let started = Instant::now();
+        let is_late = || Ok(started.elapsed() > TIME_PER_ERROR);
+        let outcome = search.run(Copies::ORIGIN, budget, is_late, &mut Copies::of(&state))?;
         let consumed = match &outcome {
             Outcome::Repaired(repairs) => Some(apply(&repairs[0].steps, &mut state)),
             Outcome::OutOfBudget(resume_at) => *resume_at,

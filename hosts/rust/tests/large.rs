@@ -1,0 +1,58 @@
+//! Inputs of a million tokens, and searches that go deep.
+use stet_repair::{stet, Options, Outcome, Search, Step, TokenCosts};
+use tiny::{
+    check, copies::Copies, grammar::State, lexer::lex, lexer::Kind, recovery::costs, BUDGET,
+};
+
+#[test]
+fn a_million_tokens_with_a_thousand_errors() {
+    let block = "let x = f(a + 1, b) * 2;\n".repeat(71) + "let x = f(a + 1, b * 2;\n";
+    let expected = (1..=1000).map(|n| format!("{}:23: unexpected `;`\n  try: insert `)`", n * 72));
+    assert_eq!(check(&block.repeat(1000), BUDGET).unwrap(), expected.collect::<Vec<_>>());
+}
+
+#[test]
+fn a_million_tokens_of_junk_are_skipped() {
+    let source = format!("f();\n{}\ng();", "$".repeat(1_000_000));
+    let expected = ["2:1: unexpected `$`\n  no repair found, so skipping to 3:1"];
+    assert_eq!(check(&source, BUDGET).unwrap(), expected);
+}
+
+#[test]
+fn a_repair_of_a_thousand_steps_is_found_a_little_at_a_time() {
+    let mut state = State::start();
+    assert!(lex(&"while x {".repeat(1000)).iter().all(|token| state.feed(Some(token.kind))));
+    let only_braces = Kind::ALL
+        .map(|kind| TokenCosts { insert: (kind == Kind::CloseBrace).then_some(1), delete: 1 });
+
+    let mut search = Search::new(&[], &only_braces, &Options::default()).unwrap();
+    let mut outcomes = Vec::new();
+    while !search.is_finished().unwrap() {
+        outcomes.push(
+            search.run(Copies::ORIGIN, 10_000, || Ok(false), &mut Copies::of(&state)).unwrap(),
+        );
+    }
+
+    let Some(Outcome::Repaired(repairs)) = outcomes.pop() else { panic!("there's a repair") };
+    assert_eq!(repairs[0].steps, vec![Step::Insert(Kind::CloseBrace as u32); 1000]);
+    assert!(outcomes.len() > 10 && outcomes.iter().all(|each| *each == Outcome::OutOfBudget(None)));
+}
+
+#[test]
+fn the_largest_settings_work_and_impossible_ones_are_refused() {
+    let most = 1 << 56;
+    let options =
+        Options { required: most, lookahead: most, max_repairs: most, extra_cost: u32::MAX };
+    let dearest = Kind::ALL.map(|_| TokenCosts { insert: Some(u32::MAX), delete: u32::MAX });
+    let mut search = Search::new(&[Kind::Unknown as u32; 2], &dearest, &options).unwrap();
+    let outcome = search.run(Copies::ORIGIN, most, || Ok(false), &mut Copies::of(&State::start()));
+    let Ok(Outcome::Repaired(repairs)) = outcome else { panic!("there's a repair") };
+    assert_eq!((repairs.len(), repairs[0].cost, repairs[0].reach), (1, 2 * i64::from(u32::MAX), 3));
+
+    let free = [TokenCosts { insert: Some(0), delete: 1 }];
+    assert!(matches!(Search::new(&[], &free, &options), Err(stet::Error::Call(_))));
+    let nothing_required = Options { required: 0, ..options };
+    assert!(matches!(Search::new(&[], &costs(), &nothing_required), Err(stet::Error::Call(_))));
+    let unknown = Search::new(&[0, 99], &costs(), &options).unwrap_err();
+    assert_eq!(unknown.to_string(), "token 1 is of kind 99, which has no costs");
+}
