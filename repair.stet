@@ -4,7 +4,7 @@ import ./search/explorer { Explorer }
 import ./search/input { Input, Options }
 import ./search/parser { StateId }
 import ./search/steps { Token, TokenCosts }
-import ./search/vetting { InconsistentParser, Repair, can_resume, vet_and_rank }
+import ./search/vetting { InconsistentParser, Repair, can_resume, is_ranked, price, vet_and_rank }
 
 // The input has a kind of token that the table of costs doesn't.
 pub data UnknownToken { position: Size, token: Token }
@@ -38,6 +38,9 @@ export fn Search.new(tokens: [Token], costs: [TokenCosts], options: Options) -> 
     fails UnknownToken {
   require costs.size <= 1 << 32, "a kind of token has to fit in 32 bits"
 
+  claim fails == tokens.any(token => token >= costs.size)
+  claim if succeeds { result.input == Input { tokens, costs, options } }
+
   if tokens.find_where(token => token >= costs.size) is some(position) {
     fail UnknownToken { position, token: tokens[position] }
   }
@@ -55,6 +58,15 @@ export fn Search.new(tokens: [Token], costs: [TokenCosts], options: Options) -> 
 // asked often, and stops the run by returning true.
 export fn Search.run(edit self, state: StateId, budget: Size, is_canceled: fn() -> Bool) -> Outcome
     fails InconsistentParser {
+  // A costlier repair never outranks a cheaper one, by the caller's own costs.
+  claim if succeeds and result is :repaired(repairs) {
+    not repairs.is_empty()
+      and is_ranked(repairs)
+      and every repair in repairs { repair.cost == price(repair.steps, @input.costs) }
+  }
+
+  claim identical(@input, old @input)
+
   work_limit = @explorer.work + budget
   while not @is_finished() and @explorer.work < work_limit {
     if is_canceled() { return :canceled }

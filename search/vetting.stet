@@ -4,7 +4,7 @@
 
 import ./input { Input }
 import ./parser { Scratch, StateId }
-import ./steps { Step }
+import ./steps { Step, TokenCosts }
 
 // A way to get past a syntax error.
 pub data Repair {
@@ -27,8 +27,31 @@ InconsistentParser is Shown {
   }
 }
 
+// What the caller's table charges for these steps.
+pub spec fn price(steps: [Step], costs: [TokenCosts]) -> Int {
+  steps.sum(step => match step {
+    :insert(token) => Int(costs.get(token)?.insert else 0)
+    :delete(token) => Int(costs.get(token)?.delete else 0)
+    :advance(_) => 0
+  })
+}
+
+pub spec fn is_ranked(repairs: [Repair]) -> Bool {
+  every later in 0..repairs.size {
+    every earlier in 0..later {
+      repairs[earlier].cost < repairs[later].cost
+        or (repairs[earlier].cost == repairs[later].cost
+          and repairs[earlier].reach >= repairs[later].reach)
+    }
+  }
+}
+
 // Replays the steps on a new copy of `origin`, and returns none unless they repair the error.
 pub fn vet(origin: StateId, input: Input, steps: [Step]) -> Repair? {
+  claim if result is some(repair) {
+    repair.steps == steps and repair.cost == price(steps, input.costs)
+  }
+
   consumed = steps.filter_map(step => step.consumed())
   if input.tokens.first_items(consumed.size) != consumed { return none }
 
@@ -51,6 +74,11 @@ pub fn vet(origin: StateId, input: Input, steps: [Step]) -> Repair? {
 
 // Returns a repair for each proposal, best first. Those that tie keep their order.
 pub fn vet_and_rank(origin: StateId, input: Input, proposals: [List<Step>]) -> List<Repair> {
+  claim if succeeds { result.size == proposals.size and is_ranked(result) }
+  claim if succeeds {
+    every repair in result { repair.cost == price(repair.steps, input.costs) }
+  }
+
   var repairs = List<Repair>()
   for steps in proposals {
     repairs.push(vet(origin, input, steps) else fail InconsistentParser {})
