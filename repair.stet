@@ -2,9 +2,11 @@
 
 import ./search/explorer { Explorer }
 import ./search/input { Input, Options }
-import ./search/parser { StateId }
+import ./search/parser { Parser, StateId, copies_are_released }
 import ./search/steps { Token, TokenCosts }
 import ./search/vetting { InconsistentParser, Repair, can_resume, is_ranked, price, vet_and_rank }
+
+claim never uses Parser except [Search.run]
 
 // The input has a kind of token that the table of costs doesn't.
 pub data UnknownToken { position: Size, token: Token }
@@ -67,8 +69,14 @@ export fn Search.run(edit self, state: StateId, budget: Size, is_canceled: fn() 
 
   claim identical(@input, old @input)
 
+  // Each copy is released once, and nothing but a copy is released or fed.
+  claim copies_are_released()
+  claim before Parser.feed(id, _) { Parser.copy_state returned id }
+
   work_limit = @explorer.work + budget
   while not @is_finished() and @explorer.work < work_limit {
+    invariant copies_are_released()
+
     if is_canceled() { return :canceled }
     @explorer.make_move(state, @input, work_limit)
   }
@@ -82,7 +90,11 @@ export fn Search.run(edit self, state: StateId, budget: Size, is_canceled: fn() 
 export fn Search.is_finished(self) -> Bool { @explorer.is_finished(@input) }
 
 fn Search.find_place_to_resume(edit self, state: StateId, is_canceled: fn() -> Bool) -> Outcome {
+  claim copies_are_released()
+
   while @skipped < @input.finish() {
+    invariant copies_are_released()
+
     if is_canceled() { return :canceled }
     if can_resume(state, @input, @skipped) { return :out_of_budget(@skipped) }
     @skipped += 1

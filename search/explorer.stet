@@ -4,7 +4,7 @@
 
 import ./graph { Graph, NodeId }
 import ./input { Input }
-import ./parser { Scratch, StateId }
+import ./parser { Scratch, StateId, copies_are_released }
 import ./shortlist { Goal, Shortlist }
 import ./steps { Step, Token }
 import ./vetting { InconsistentParser }
@@ -73,6 +73,8 @@ pub fn Explorer.proposals(self, input: Input) -> List<List<Step>> {
 // Makes the cheapest move that's waiting. It always tries one edit, so that any budget makes
 // progress, and leaves the others for later once `work` has reached `work_limit`.
 pub fn Explorer.make_move(edit self, origin: StateId, input: Input, work_limit: Int) {
+  claim copies_are_released()
+
   move = @moves.pop(comes_before) else panic("the search is finished")
   scratch = Scratch.of(origin)
   is_rebuilt = match move.action {
@@ -111,8 +113,12 @@ fn Explorer.try_insertions(
   input: Input,
   work_limit: Int,
 ) {
+  claim copies_are_released()
+
   var next = first
   while next < @insertions.size and @insertions[next].cost == @insertions[first].cost {
+    invariant copies_are_released()
+
     token = @insertions[next].token
     fork = scratch.fork()
     @work += 1

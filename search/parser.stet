@@ -22,6 +22,15 @@ pub port Parser {
   fingerprint(state: StateId) readonly -> u64?
 }
 
+// Each id has been released exactly as often as `copy_state` has returned it. It can be more than
+// once, since a caller may reuse the id of a copy that's gone.
+pub spec fn copies_are_released() -> Bool {
+  every id: StateId {
+    Parser.copy_state.calls.count(call => call.result == id)
+      == Parser.release.calls.count(call => call.args.state == id)
+  }
+}
+
 // A copy of a parser state. Its cleanup is for a call that's aborted, as when a callback fails.
 // Otherwise end it with `release`.
 pub unique type Scratch { id: StateId } cleanup Parser.release(id)

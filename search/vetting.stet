@@ -3,7 +3,7 @@
 // wrong repair through.
 
 import ./input { Input }
-import ./parser { Scratch, StateId }
+import ./parser { Scratch, StateId, copies_are_released }
 import ./steps { Step, TokenCosts }
 
 // A way to get past a syntax error.
@@ -48,6 +48,7 @@ pub spec fn is_ranked(repairs: [Repair]) -> Bool {
 
 // Replays the steps on a new copy of `origin`, and returns none unless they repair the error.
 pub fn vet(origin: StateId, input: Input, steps: [Step]) -> Repair? {
+  claim copies_are_released()
   claim if result is some(repair) {
     repair.steps == steps and repair.cost == price(steps, input.costs)
   }
@@ -74,6 +75,7 @@ pub fn vet(origin: StateId, input: Input, steps: [Step]) -> Repair? {
 
 // Returns a repair for each proposal, best first. Those that tie keep their order.
 pub fn vet_and_rank(origin: StateId, input: Input, proposals: [List<Step>]) -> List<Repair> {
+  claim copies_are_released()
   claim if succeeds { result.size == proposals.size and is_ranked(result) }
   claim if succeeds {
     every repair in result { repair.cost == price(repair.steps, input.costs) }
@@ -81,6 +83,8 @@ pub fn vet_and_rank(origin: StateId, input: Input, proposals: [List<Step>]) -> L
 
   var repairs = List<Repair>()
   for steps in proposals {
+    invariant copies_are_released()
+
     repairs.push(vet(origin, input, steps) else fail InconsistentParser {})
   }
 
@@ -90,6 +94,8 @@ pub fn vet_and_rank(origin: StateId, input: Input, proposals: [List<Step>]) -> L
 
 // Whether parsing can continue if the tokens before `position` are skipped.
 pub fn can_resume(origin: StateId, input: Input, position: Size) -> Bool {
+  claim copies_are_released()
+
   target = input.target(position)
   scratch = Scratch.of(origin)
   stop = scratch.parse(input.tokens, position, target)
