@@ -4,7 +4,9 @@ import ./search/explorer { Explorer }
 import ./search/input { Input, Options }
 import ./search/parser { Parser, StateId, copies_are_released }
 import ./search/steps { Token, TokenCosts }
-import ./search/vetting { InconsistentParser, Repair, can_resume, is_ranked, price, vet_and_rank }
+import ./search/vetting {
+  InconsistentParser, Repair, can_resume, is_ranked, price, vet_and_rank, was_vetted,
+}
 
 claim never uses Parser except [Search.run]
 
@@ -60,6 +62,15 @@ export fn Search.new(tokens: [Token], costs: [TokenCosts], options: Options) -> 
 // asked often, and stops the run by returning true.
 export fn Search.run(edit self, state: StateId, budget: Size, is_canceled: fn() -> Bool) -> Outcome
     fails InconsistentParser {
+  // Every repair and every place to resume has just been tried on the parser.
+  claim if succeeds and result is :repaired(repairs) {
+    every repair in repairs { was_vetted(repair, state, @input) }
+  }
+
+  claim if succeeds and result is :out_of_budget(some(position)) {
+    can_resume(state, @input, position) returned true
+  }
+
   // A costlier repair never outranks a cheaper one, by the caller's own costs.
   claim if succeeds and result is :repaired(repairs) {
     not repairs.is_empty()

@@ -31,6 +31,23 @@ pub spec fn copies_are_released() -> Bool {
   }
 }
 
+// The tokens that the parser has accepted so far, in order.
+pub spec fn accepted_tokens() -> [Token?] {
+  Parser.feed.calls.filter(call => call.result == true).map(call => call.args.token)
+}
+
+// The tokens that these steps give to the parser.
+pub spec fn tokens_given(steps: [Step]) -> [Token?] {
+  steps.filter(step => step is not :delete(_)).map(step => match step {
+    :insert(token) | :advance(token) | :delete(token) => some(token)
+  })
+}
+
+// The input from `start` up to `stop`, with none for its end.
+pub spec fn tokens_between(tokens: [Token], start: Int, stop: Int) -> [Token?] {
+  range_list(start, stop).map(position => tokens.get(position))
+}
+
 // A copy of a parser state. Its cleanup is for a call that's aborted, as when a callback fails.
 // Otherwise end it with `release`.
 pub unique type Scratch { id: StateId } cleanup Parser.release(id)
@@ -52,7 +69,13 @@ pub fn Scratch.feed(self, token: Token?) -> Bool { Parser.feed(@id, token) }
 
 // Takes the steps in order, and returns false if the parser rejects one.
 pub fn Scratch.follow(self, steps: [Step]) -> Bool {
-  for step in steps {
+  claim if result { accepted_tokens() == tokens_given(steps) }
+  claim result == not (Parser.feed returned false)
+
+  for done, step in steps {
+    invariant accepted_tokens() == tokens_given(steps[..done])
+    invariant not (Parser.feed returned false)
+
     if step.fed() is some(token) and not @feed(token) { return false }
   }
 
@@ -63,8 +86,14 @@ pub fn Scratch.follow(self, steps: [Step]) -> Bool {
 // was rejected, or else `limit`. The end of the input counts as a token, at `tokens.size`.
 pub fn Scratch.parse(self, tokens: [Token], start: Size, limit: Size) -> Size {
   require start <= limit <= tokens.size + 1
+  claim start <= result <= limit
+  claim accepted_tokens() == tokens_between(tokens, start, result)
+  claim (result < limit) == (Parser.feed returned false)
 
   for position in start..limit {
+    invariant accepted_tokens() == tokens_between(tokens, start, position)
+    invariant not (Parser.feed returned false)
+
     if not @feed(tokens.get(position)) { return position }
   }
 

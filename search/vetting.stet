@@ -3,8 +3,10 @@
 // wrong repair through.
 
 import ./input { Input }
-import ./parser { Scratch, StateId, copies_are_released }
-import ./steps { Step, TokenCosts }
+import ./parser {
+  Parser, Scratch, StateId, accepted_tokens, copies_are_released, tokens_between, tokens_given,
+}
+import ./steps { Step, Token, TokenCosts }
 
 // A way to get past a syntax error.
 pub data Repair {
@@ -46,8 +48,35 @@ pub spec fn is_ranked(repairs: [Repair]) -> Bool {
   }
 }
 
+// The tokens that these steps take from the input.
+spec fn tokens_used(steps: [Step]) -> [Token] {
+  steps.filter_map(step => match step {
+    :delete(token) | :advance(token) => some(token)
+    :insert(_) => none
+  })
+}
+
+// What the parser has to accept from `start` on: the required number of tokens, or else all that
+// are left and then the end of the input.
+spec fn required_tokens(input: Input, start: Int) -> [Token?] {
+  tokens_between(input.tokens, start, min(start + input.options.required, input.tokens.size + 1))
+}
+
 // Replays the steps on a new copy of `origin`, and returns none unless they repair the error.
 pub fn vet(origin: StateId, input: Input, steps: [Step]) -> Repair? {
+  // One copy of `origin` is fed, up to its first rejection.
+  claim Parser.copy_state.calls.size <= 1
+  claim before Parser.feed(id, _) {
+    Parser.copy_state(origin) returned id and not (Parser.feed returned false)
+  }
+
+  // It accepted the steps of a repair, and then the required tokens.
+  spec used = tokens_used(steps)
+  claim if result is not none {
+    used.is_prefix_of(input.tokens)
+      and (tokens_given(steps) + required_tokens(input, used.size)).is_prefix_of(accepted_tokens())
+  }
+
   claim copies_are_released()
   claim if result is some(repair) {
     repair.steps == steps and repair.cost == price(steps, input.costs)
@@ -73,8 +102,19 @@ pub fn vet(origin: StateId, input: Input, steps: [Step]) -> Repair? {
   Repair { steps, cost, reach: min(stop, input.horizon()) }
 }
 
+// `vet` has returned this repair.
+pub spec fn was_vetted(repair: Repair, origin: StateId, input: Input) -> Bool {
+  any vet(state, problem, _) returned found {
+    state == origin and problem == input and found == repair
+  }
+}
+
 // Returns a repair for each proposal, best first. Those that tie keep their order.
 pub fn vet_and_rank(origin: StateId, input: Input, proposals: [List<Step>]) -> List<Repair> {
+  claim if succeeds {
+    every repair in result { was_vetted(repair, origin, input) }
+  }
+
   claim copies_are_released()
   claim if succeeds { result.size == proposals.size and is_ranked(result) }
   claim if succeeds {
@@ -83,6 +123,7 @@ pub fn vet_and_rank(origin: StateId, input: Input, proposals: [List<Step>]) -> L
 
   var repairs = List<Repair>()
   for steps in proposals {
+    invariant every repair in repairs { was_vetted(repair, origin, input) }
     invariant copies_are_released()
 
     repairs.push(vet(origin, input, steps) else fail InconsistentParser {})
@@ -94,6 +135,10 @@ pub fn vet_and_rank(origin: StateId, input: Input, proposals: [List<Step>]) -> L
 
 // Whether parsing can continue if the tokens before `position` are skipped.
 pub fn can_resume(origin: StateId, input: Input, position: Size) -> Bool {
+  claim Parser.copy_state.calls.size <= 1
+  claim before Parser.feed(id, _) { Parser.copy_state(origin) returned id }
+  claim result == not (Parser.feed returned false)
+  claim if result { accepted_tokens() == required_tokens(input, position) }
   claim copies_are_released()
 
   target = input.target(position)
