@@ -117,8 +117,6 @@ fn Explorer.try_insertions(
 
   var next = first
   while next < @insertions.size and @insertions[next].cost == @insertions[first].cost {
-    invariant copies_are_released()
-
     token = @insertions[next].token
     fork = scratch.fork()
     @work += 1

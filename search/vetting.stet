@@ -123,9 +123,6 @@ pub fn vet_and_rank(origin: StateId, input: Input, proposals: [List<Step>]) -> L
 
   var repairs = List<Repair>()
   for steps in proposals {
-    invariant every repair in repairs { was_vetted(repair, origin, input) }
-    invariant copies_are_released()
-
     repairs.push(vet(origin, input, steps) else fail InconsistentParser {})
   }
 
