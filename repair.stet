@@ -34,6 +34,8 @@ pub type Search {
   explorer: Explorer,
   // Parsing can't resume at any position before this.
   skipped: Size = 0,
+  // What was explored can't be trusted once the parser has contradicted itself.
+  is_spoiled: Bool = false,
 }
 
 // Prepares a search. `tokens` is the rest of the input, from the one that the parser rejected, and
@@ -84,21 +86,28 @@ export fn Search.run(edit self, state: StateId, budget: Size, is_canceled: fn() 
   claim copies_are_released()
   claim before Parser.feed(id, _) { Parser.copy_state returned id }
 
+  if @is_spoiled { fail InconsistentParser {} }
+
   work_limit = @explorer.work + budget
   while not @is_finished() and @explorer.work < work_limit {
     invariant copies_are_released()
 
     if is_canceled() { return :canceled }
-    @explorer.make_move(state, @input, work_limit)
+    @explorer.make_move(state, @input, work_limit) catch e { @spoil(e) }
   }
 
-  repairs = vet_and_rank(state, @input, @explorer.proposals(@input))
+  repairs = vet_and_rank(state, @input, @explorer.proposals(@input)) catch e { @spoil(e) }
   if not repairs.is_empty() { return :repaired(repairs) }
   if @is_finished() { :no_repair } else { @find_place_to_resume(state, is_canceled) }
 }
 
 // Whether the outcome is final. Until then, another run may find repairs, or better ones.
 export fn Search.is_finished(self) -> Bool { @explorer.is_finished(@input) }
+
+fn Search.spoil(edit self, failure: InconsistentParser) -> never {
+  @is_spoiled = true
+  fail failure
+}
 
 fn Search.find_place_to_resume(edit self, state: StateId, is_canceled: fn() -> Bool) -> Outcome {
   claim copies_are_released()

@@ -131,10 +131,14 @@ test "looking for a place to resume can be canceled" with Parser = parser_after(
   expect search.run(origin, 0, () => false) == :out_of_budget(5)
 }
 
-test "a search that's continued from another state fails" with Parser = parser_after("((n") {
+test "a search that's continued from another state fails for good"
+    with Parser = parser_after("((n") {
   var search = search_of("")
   expect search.run(origin, 7, () => false) == :out_of_budget(none)
   Parser.start = parser_after("n+").start
   expect search.run(origin, ample, () => false) fails InconsistentParser {}
   expect Parser.copies.is_empty()
+
+  Parser.start = parser_after("((n").start
+  expect search.run(origin, each(0, ample), () => false) fails InconsistentParser {}
 }
