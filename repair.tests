@@ -1,4 +1,6 @@
-import ./search/fakes { origin, parser_after, steps_of, tokens_of, unit_costs }
+import ./search/fakes {
+  FakeParser, Fingerprints, origin, parser_after, steps_of, tokens_of, unit_costs,
+}
 import ./search/parser { Parser }
 import ./search/steps { Step }
 
@@ -142,3 +144,13 @@ test "a search that's continued from another state fails for good"
   Parser.start = parser_after("((n").start
   expect search.run(origin, each(0, ample), () => false) fails InconsistentParser {}
 }
+
+// How many tokens the parser is fed while six parentheses are closed.
+fn feeds_with(fingerprints: Fingerprints) -> Int {
+  var fake = FakeParser { ..parser_after("((((((n"), fingerprints }, search = search_of("")
+  outcome = with Parser = edit fake { search.run(origin, ample, () => false) }
+  expect outcome.steps() == all_of(["i) i) i) i) i) i)"])
+  fake.feeds
+}
+
+test "merging saves most of the work" { expect 10 * feeds_with(:exact) < feeds_with(:absent) }

@@ -182,3 +182,10 @@ test "no budget and no bad fingerprint lets a wrong repair through" (seed: u64, 
   expect repairs.all(repair => case.is_repaired_by(repair.steps))
   expect repairs.map(repair => repair.cost).is_sorted()
 }
+
+test "a run that's cut short gives the cheapest repair or none" (seed: u64, budget: u8) {
+  case = random_case(seed)
+  cheapest = case.expected().first() else return
+  outcome = case.run([budget])
+  expect outcome is :out_of_budget(_) or repairs_in(outcome).first()?.cost == cheapest.cost
+}
