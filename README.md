@@ -1,3 +1,114 @@
 # repair
 
-Finds the smallest repairs for a syntax error, for a parser written in Rust. SPEC.md describes it.
+A library that finds the smallest repairs for a syntax error, for a parser written in Rust. Your parser keeps its grammar, and offers a few callbacks. From the point of failure, the library tries insertions, deletions and ordinary advances in order of cost, and merges searches that reach the same state. It returns a few ranked repairs, or a place to resume if its budget runs out.
+
+## Try it
+hosts/rust/ is a syntax checker for a tiny language. Its src/copies.rs and src/recovery.rs are the parts to copy.
+
+```sh
+stet build --lib rust repair.stet -o dist/rust
+cargo run --quiet --manifest-path hosts/rust/Cargo.toml -- hosts/rust/samples/mistakes.tiny
+```
+```text
+2:1: unexpected `let`
+  try: insert `;`
+2:31: unexpected `;`
+  try: insert `)`
+4:15: unexpected `area`
+  try: insert `,`
+  try: insert `+`
+  try: insert `*`
+5:7: unexpected `=`
+  try: insert a name
+unexpected end of file
+  try: insert `}`
+```
+
+## Call it
+Build it as above, and add `stet_repair = { path = "dist/rust" }` to your dependencies. Number your kinds of token from 0, and give your states ids.
+
+```rust
+use std::collections::HashMap;
+use stet_repair::{stet::BoxError, Options, Outcome, Parser, Search, Step, TokenCosts};
+
+const OPEN: u32 = 0;
+const CLOSE: u32 = 1;
+
+/// A parser of balanced parentheses. A state is just the number that are open.
+struct Parentheses { states: HashMap<u64, u64>, last_id: u64 }
+
+impl Parser for Parentheses {
+    fn copy_state(&mut self, id: u64) -> Result<u64, BoxError> {
+        self.last_id += 1;
+        self.states.insert(self.last_id, self.states[&id]);
+        Ok(self.last_id)
+    }
+
+    fn feed(&mut self, id: u64, token: Option<u32>) -> Result<bool, BoxError> {
+        let depth = self.states.get_mut(&id).ok_or("no such state")?;
+        match token {
+            Some(OPEN) => *depth += 1,
+            Some(CLOSE) if *depth > 0 => *depth -= 1,
+            Some(_) => return Ok(false),
+            None => return Ok(*depth == 0), // The end of the input.
+        }
+        Ok(true)
+    }
+
+    fn release(&mut self, id: u64) -> Result<(), BoxError> {
+        self.states.remove(&id);
+        Ok(())
+    }
+
+    // A hash of the whole state. `None` works too, but then nothing is merged.
+    fn fingerprint(&self, id: u64) -> Result<Option<u64>, BoxError> {
+        Ok(Some(self.states[&id]))
+    }
+}
+
+fn main() -> Result<(), Box<dyn std::error::Error>> {
+    // Parsing "())(" failed at the third token. State 0 is the one from just before that.
+    let mut parser = Parentheses { states: HashMap::from([(0, 0)]), last_id: 0 };
+    let costs = [TokenCosts::default(), TokenCosts { insert: Some(1), delete: 2 }];
+    let mut search = Search::new(&[CLOSE, OPEN], &costs, &Options::default())?;
+
+    let is_canceled = || Ok(false);
+    match search.run(0, 100_000, is_canceled, &mut parser)? {
+        Outcome::Repaired(repairs) => {
+            use Step::*;
+            assert_eq!(repairs[0].steps, [Insert(OPEN), Advance(CLOSE), Delete(OPEN)]);
+        }
+        Outcome::OutOfBudget(Some(skip)) => println!("skip {skip} tokens, and parse on"),
+        Outcome::OutOfBudget(None) | Outcome::NoRepair | Outcome::Canceled => println!("give up"),
+    }
+    Ok(())
+}
+```
+
+| Option | Default | What it sets |
+|-|-|-|
+| `required` | 3 | How many tokens the parser has to accept after a repair's last edit, unless it finishes |
+| `lookahead` | 250 | How far past the failure to parse when comparing repairs |
+| `max_repairs` | 3 | The most repairs to return |
+| `extra_cost` | 1 | How much more than the cheapest another repair may cost. It's only shown if it gets further than every cheaper one |
+
+- **Ranking.** Cheaper repairs come first, and then those that get further. Positions count from the token that was rejected.
+- **The budget** is how many tokens the search may feed or delete. The edit that uses it up is seen through. Checking the repairs comes on top, and so does finding a place to resume, which feeds at most `required` tokens for each position that it tries. For a limit on time, test a deadline in `is_canceled`.
+- **Carrying on.** Until `search.is_finished()`, you can run it again from an equal state, even after a cancellation, and it continues where it stopped.
+- **Copies.** At most two are alive at once, and none after `run` ends, even if a callback returns an error or panics.
+- **Fingerprints.** If two different states have the same one, repairs may be missed, or the run may fail with `InconsistentParser`. You won't be given one that doesn't work.
+- **Speed.** With the sample checker, using up a budget of 100,000 takes about 20 ms, and more if the state is deep. A million tokens with a thousand errors take 0.4 s. `Search::new` copies the rest of the input, so the same file with ten thousand errors takes 3 s.
+
+## How far you can trust it
+**Checked on every call.** Each repair is replayed on a fresh copy of your state. It's proved that `run` returns a repair only if its steps fit the input, and that copy accepted them and then the required tokens or the end of the input. The same goes for a place to resume.
+
+**Proved.**
+- A repair's cost is the sum of your costs for its edits, and a costlier repair never comes before a cheaper one. At the same cost, a higher `reach` comes first.
+- When `run` returns an outcome, including `Canceled`, or fails with `InconsistentParser`, each id has been released exactly as often as `copy_state` returned it.
+- Only ids that `copy_state` returned are fed, so your own state isn't.
+
+**Only tested.**
+- The search finds the best repairs, their `reach` is right, merging loses none, and the place to resume is the first that works. These are compared with a model that tries every sequence of steps, on random grammars, up to a cost of 4.
+- The search keeps to its budget, stops when it's canceled, and ends the same way when it's run a little at a time.
+- No more than two copies are alive, and none is used after its release. Each is released exactly once when a callback fails or panics, or a memory limit is reached.
+- The Rust checker. test/hosts.sh builds the library and runs its tests, including the example above.

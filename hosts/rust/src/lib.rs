@@ -14,3 +14,7 @@ pub fn check(source: &str, budget: usize) -> Result<Vec<String>, Box<dyn std::er
     let errors = recovery::find_errors(&tokens, budget)?;
     Ok(errors.iter().map(|error| messages::describe(error, &tokens)).collect())
 }
+
+#[cfg(doctest)]
+#[doc = include_str!("../../../README.md")]
+struct ReadmeExample;
