@@ -33,3 +33,7 @@ test "only ties are of use once the list is full, or a goal reaches the horizon"
     expect shortlist.has_use_for(1, sample) and not shortlist.has_use_for(2, sample)
   }
 }
+
+test "a goal that's one token short of the horizon can still be beaten" {
+  expect shortlist_of([(1, 7)]).has_use_for(2, sample)
+}
