@@ -5,6 +5,7 @@ import ./search/parser { Parser }
 import ./search/steps { Step }
 
 const ample = 100_000
+const endless = 1 << 56
 
 // Searches where the fake parser has accepted `before`, and `rest` is still to come.
 fn outcome_at(
@@ -54,6 +55,33 @@ test "of two repairs that cost the same, the one that gets further is first" {
     Repair { steps: steps_of("i+"), cost: 2, reach: 8 },
     Repair { steps: steps_of("d( dn"), cost: 2, reach: 6 },
   ]
+}
+
+// The cost and the reach of the repairs for a `?`, when there's a stray `)` at position `stray`.
+// Deleting the `?` only gets that far. Inserting `(` too, in either of two places, gets to the end.
+fn scores_with_stray(stray: Size, options: Options) -> List<(Int, Size)> {
+  rest = "?" + "n+".repeat(stray / 2 - 1) + "n)"
+  :repaired(repairs) = outcome_at("n+", rest, options, budget: endless) else return []
+  repairs.map(repair => (repair.cost, repair.reach))
+}
+
+test scores_with_stray {
+  // The default lookahead is 250.
+  20, Options {}                         => [(1, 20), (2, 22), (2, 22)]
+  248, Options {}                        => [(1, 248), (2, 250), (2, 250)]
+  250, Options {}                        => [(1, 250)]
+  252, Options {}                        => [(1, 250)]
+  70_000, Options { lookahead: 1 << 56 } => [(1, 70_000), (2, 70_002), (2, 70_002)]
+}
+
+test "a mistake is part of the repair if it's among the required tokens, however many they are" {
+  required = each(4, 20, 300)
+  rest = "?" + "+n".repeat(required / 2 - 1) + "+?n"
+  between = "a+ an ".repeat(required / 2 - 1) + "a+"
+  expect outcome_at("n", rest, Options { required, extra_cost: 0 }, budget: endless).steps()
+    == all_of(["d? {between} d?"])
+  expect outcome_at("n", rest, Options { required: required - 1, extra_cost: 0 }).steps()
+    == all_of(["d?"])
 }
 
 test "a costlier repair is shown last, if it gets further" {

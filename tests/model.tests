@@ -14,6 +14,8 @@ data Case {
   tokens: List<Token>,
   costs: List<TokenCosts>,
   options: Options,
+  // The model only looks at repairs up to this cost.
+  max_cost: Int = 4,
 }
 
 fn random_automaton(edit rng: random.Rng, kinds: Size) -> Grammar {
@@ -47,6 +49,45 @@ fn random_case(seed: u64) -> Case {
   }
 }
 
+// Up to `size` tokens that the parser accepts. They're fewer if it gets stuck.
+fn Case.valid_tokens(self, edit rng: random.Rng, size: Size) -> List<Token> {
+  var tokens = List<Token>(), state = @start
+  while tokens.size < size {
+    kinds = List.filled_by(@costs.size, kind => u32(kind))
+    token = rng.choice(kinds.filter(kind => @grammar.next(state, kind) is not none)) else break
+    state = @grammar.next(state, token) else panic("it was chosen for that")
+    tokens.push(token)
+  }
+
+  tokens
+}
+
+// Random tokens fail too soon for a large `required` or `lookahead` to matter, so this is valid
+// input with a few mistakes in it. The first is near the start.
+fn long_case(seed: u64) -> Case {
+  case = random_case(seed)
+  var rng = random.new(~seed)
+  size = [12, 40, 400][rng.below(3)]
+  var tokens = case.valid_tokens(edit rng, size)
+  for span in [size, size, 12, 2].last_items(1 + rng.below(4)) {
+    at = rng.below(min(span, tokens.size) + 1)
+    if at < tokens.size and rng.below(2) == 0 {
+      _ = tokens.remove(at)
+    } else {
+      tokens.insert(at, u32(rng.below(case.costs.size)))
+    }
+  }
+
+  lookahead = [rng.below(size + 3), Options {}.lookahead, 1 << 56][rng.below(3)]
+  options = Options { ..case.options, required: 1 + rng.below(10), lookahead }
+  Case { ..case, tokens, options, max_cost: 2 }
+}
+
+// A test that calls this is run on both kinds of case.
+fn each_case(seed: u64) -> Case {
+  if each(false, true) { long_case(seed) } else { random_case(seed) }
+}
+
 // How many tokens the parser accepts from `position` on. The end of the input counts as one.
 fn Case.accepted(self, state: State, position: Size) -> Int {
   token = @tokens.get(position) else return if @grammar.can_end(state) { 1 } else { 0 }
@@ -59,9 +100,6 @@ fn Case.can_continue(self, state: State, position: Size) -> Bool {
   accepted >= @options.required or position + accepted > @tokens.size
 }
 
-// The model only looks at repairs up to this cost.
-const max_cost = 4
-
 // Every repair that begins with `steps`, which end in an edit and leave the parser at `position`.
 fn Case.repairs_after(
   self,
@@ -70,7 +108,7 @@ fn Case.repairs_after(
   start: State,
   position: Size,
 ) -> List<Repair> {
-  if cost > max_cost { return [] }
+  if cost > @max_cost { return [] }
 
   var repairs = List<Repair>(), path = copy steps, state = start
   if @can_continue(start, position) {
@@ -130,10 +168,10 @@ fn scores(repairs: [Repair]) -> List<(Int, Size)> { repairs.map(each => (each.co
 const ample = 20_000
 
 test "the repairs are the model's best, with or without merging" (seed: u64) {
-  case = random_case(seed)
+  case = each_case(seed)
   expected = case.expected()
   outcome = case.run([ample], each(Fingerprints.exact, :absent))
-  found = repairs_in(outcome).filter(repair => repair.cost <= max_cost)
+  found = repairs_in(outcome).filter(repair => repair.cost <= case.max_cost)
 
   // The model doesn't say which of the repairs that tie are shown.
   expect scores(found) == scores(expected.first_items(case.options.max_repairs))
@@ -142,13 +180,13 @@ test "the repairs are the model's best, with or without merging" (seed: u64) {
 }
 
 test "a search that's run a little at a time ends the same way" (seed: u64, budget: u8) {
-  case = random_case(seed)
+  case = each_case(seed)
   if case.expected().is_empty() { return }
   expect case.run(List.filled(ample, 1 + budget % 8)) == case.run([ample])
 }
 
 test "with no budget, the place to resume is the first that works" (seed: u64) {
-  case = random_case(seed)
+  case = each_case(seed)
   places = List.filled_by(case.tokens.size + 1, at => at)
   expect case.run([0]) == :out_of_budget(places.find_where(at => case.can_continue(case.start, at)))
 }
@@ -171,7 +209,7 @@ fn Case.is_repaired_by(self, steps: [Step]) -> Bool {
 }
 
 test "no budget and no bad fingerprint lets a wrong repair through" (seed: u64, budget: u8) {
-  case = random_case(seed)
+  case = each_case(seed)
   fingerprints = each(Fingerprints.all)
   outcome = case.run([budget], fingerprints) catch InconsistentParser(_) {
     expect fingerprints == :colliding
@@ -184,7 +222,7 @@ test "no budget and no bad fingerprint lets a wrong repair through" (seed: u64, 
 }
 
 test "a run that's cut short gives the cheapest repair or none" (seed: u64, budget: u8) {
-  case = random_case(seed)
+  case = each_case(seed)
   cheapest = case.expected().first() else return
   outcome = case.run([budget])
   expect outcome is :out_of_budget(_) or repairs_in(outcome).first()?.cost == cheapest.cost
