@@ -66,6 +66,8 @@ pub data FakeParser {
   grammar: Grammar = :arithmetic,
   start: State = State {},
   fingerprints: Fingerprints = :exact,
+  // How far an exact fingerprint's bits are rotated, so that states can differ in any of them.
+  rotation: u8 = 0,
   // The copies that haven't been released. One that has rejected a token, or ended, is none.
   copies: Map<StateId, State?> = Map(),
   last_id: StateId = origin,
@@ -112,7 +114,7 @@ pub FakeParser is Parser {
   fn fingerprint(self, state: StateId) -> u64? {
     current = @usable_copy(state)
     match @fingerprints {
-      :exact => u64(current.depth * 256 + current.mode)
+      :exact => u64(current.depth * 256 + current.mode).rotate_left(@rotation % 64)
       :absent => none
       :colliding => 0
     }

@@ -26,6 +26,7 @@ data Link { from: NodeId, step: Step }
 
 type Node {
   place: Place,
+  fingerprint: ProofOnly<u64?>,
   cost: Int,
   // How the node was first reached. Only the root has none.
   first: Link?,
@@ -34,6 +35,14 @@ type Node {
 }
 
 pub type Graph { nodes: List<Node>, by_state: Map<(Place, u64), NodeId> }
+  // `by_state` finds a node by its place and its whole fingerprint.
+  claim every (place, state), node in @by_state {
+    node < @nodes.size and @nodes[node].place == place and @nodes[node].fingerprint == state
+  }
+
+  claim every node in @nodes {
+    if node.fingerprint is some(state) { @by_state.has((node.place, state)) }
+  }
 
 pub fn Graph.new() -> Graph { Graph { nodes: [], by_state: Map() } }
 
@@ -44,7 +53,7 @@ pub fn Graph.cost(self, node: NodeId) -> Int { @nodes[node].cost }
 pub fn Graph.add_root(edit self, fingerprint: u64?) -> NodeId {
   root = @nodes.size
   if fingerprint is some(state) { @by_state[(Place {}, state)] = root }
-  @nodes.push(Node { place: Place {}, cost: 0, first: none })
+  @nodes.push(Node { place: Place {}, fingerprint: proof_only(fingerprint), cost: 0, first: none })
   root
 }
 
@@ -58,6 +67,18 @@ pub fn Graph.add_step(
   cost: Int,
   fingerprint: u64?,
 ) -> NodeId? {
+  // A path is merged only if, and whenever, it's at the same place and state as an earlier one.
+  spec reached = (old self).place(from).after(step)
+  claim (result is none)
+    == (fingerprint is not none
+      and any node in old @nodes { node.place == reached and node.fingerprint == fingerprint })
+
+  claim if result is some(new) {
+    new == (old @nodes).size
+      and @nodes[new].place == reached
+      and @nodes[new].fingerprint == fingerprint
+  }
+
   link = Link { from, step }
   place = @place(from).after(step)
   added = @nodes.size
@@ -69,7 +90,7 @@ pub fn Graph.add_step(
     }
   }
 
-  @nodes.push(Node { place, cost, first: link })
+  @nodes.push(Node { place, fingerprint: proof_only(fingerprint), cost, first: link })
   added
 }
 

@@ -30,6 +30,16 @@ test "the same state at another place isn't merged" {
   expect graph.add_step(root, step("dn"), 1, 0) is not none
 }
 
+test "states whose fingerprints differ in any one bit aren't merged" {
+  fingerprint = each(u64(0), u64.max_value())
+  other = fingerprint ^ (u64(1) << each(0..64))
+  var graph = Graph.new()
+  root = graph.add_root(fingerprint)
+  expect graph.add_step(root, step("i+"), 1, other) is not none
+  expect graph.add_step(root, step("d?"), 1, fingerprint) is not none
+  expect graph.add_step(root, step("d?"), 1, other) is not none
+}
+
 test "nothing is merged without a fingerprint" {
   var graph = Graph.new()
   root = graph.add_root(none)

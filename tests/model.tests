@@ -14,6 +14,7 @@ data Case {
   tokens: List<Token>,
   costs: List<TokenCosts>,
   options: Options,
+  rotation: u8,
   // The model only looks at repairs up to this cost.
   max_cost: Int = 4,
 }
@@ -46,6 +47,7 @@ fn random_case(seed: u64) -> Case {
       max_repairs: [1, 2, 3, 1000][rng.below(4)],
       extra_cost: u32(rng.below(3)),
     },
+    rotation: u8(rng.below(64)),
   }
 }
 
@@ -147,7 +149,7 @@ fn Case.expected(self) -> List<Repair> {
 
 // Gives one search each of the budgets in turn, and returns the last outcome.
 fn Case.run(self, budgets: [Size], fingerprints: Fingerprints = :exact) -> Outcome {
-  var fake = FakeParser { grammar: @grammar, start: @start, fingerprints }
+  var fake = FakeParser { grammar: @grammar, start: @start, fingerprints, rotation: @rotation }
   var search = Search.new(@tokens, @costs, @options), outcome = Outcome.canceled
   for budget in budgets {
     outcome = with Parser = edit fake { search.run(origin, budget, () => false) }
