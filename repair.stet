@@ -82,6 +82,9 @@ export fn Search.run(edit self, state: StateId, budget: Size, is_canceled: fn() 
 
   claim identical(@input, old @input)
 
+  // Every token that the search feeds counts, and no move begins once they add up to the budget.
+  claim before Explorer.make_move(_) { Parser.feed.calls.size < budget }
+
   // Each copy is released once, and nothing but a copy is released or fed.
   claim copies_are_released()
   claim before Parser.feed(id, _) { Parser.copy_state returned id }
@@ -91,6 +94,7 @@ export fn Search.run(edit self, state: StateId, budget: Size, is_canceled: fn() 
   work_limit = @explorer.work + budget
   while not @is_finished() and @explorer.work < work_limit {
     invariant copies_are_released()
+    invariant Parser.feed.calls.size <= @explorer.work - old @explorer.work
 
     if is_canceled() { return :canceled }
     @explorer.make_move(state, @input, work_limit) catch e { @spoil(e) }

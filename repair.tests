@@ -141,6 +141,24 @@ test "repairs that were found before the budget ran out are returned"
   expect search.is_finished()
 }
 
+// How many repairs a budget finds, and how many tokens are fed, when each repair has 200 to parse.
+fn spending(budget: Size) -> (Size, Int) {
+  var fake = parser_after("n"), search = search_of("n+".repeat(100) + "n")
+  outcome = with Parser = edit fake { search.run(origin, budget, () => false) }
+  (outcome.steps().size, fake.feeds)
+}
+
+// Measuring a repair's reach is charged, even between two insertions of one move. Checking a repair
+// feeds as much again, and isn't.
+test spending {
+  // The first token is rejected, and then the deletion feeds 201.
+  2   => (1, 1 + 2 * 201)
+  203 => (1, 1 + 2 * 201)
+  // Inserting `n` is rejected, and then inserting `+` feeds 203.
+  204 => (1, 2 + 2 * 201)
+  205 => (2, 2 + 2 * 201 + 2 * 203)
+}
+
 test "a canceled search has released its states, and can carry on"
     with Parser = parser_after("((n") {
   var search = search_of("?+"), asked = 0

@@ -4,7 +4,7 @@
 
 import ./graph { Graph, NodeId }
 import ./input { Input }
-import ./parser { Scratch, StateId, copies_are_released }
+import ./parser { Parser, Scratch, StateId, copies_are_released }
 import ./shortlist { Goal, Shortlist }
 import ./steps { Step, Token }
 import ./vetting { InconsistentParser }
@@ -74,6 +74,7 @@ pub fn Explorer.proposals(self, input: Input) -> List<List<Step>> {
 // progress, and leaves the others for later once `work` has reached `work_limit`.
 pub fn Explorer.make_move(edit self, origin: StateId, input: Input, work_limit: Int) {
   claim copies_are_released()
+  claim Parser.feed.calls.size <= @work - old @work
 
   move = @moves.pop(comes_before) else panic("the search is finished")
   scratch = Scratch.of(origin)
@@ -114,9 +115,18 @@ fn Explorer.try_insertions(
   work_limit: Int,
 ) {
   claim copies_are_released()
+  claim Parser.feed.calls.size == @work - old @work
+
+  // Only the first insertion may begin once the limit is reached.
+  claim before Parser.copy_state(_) {
+    Parser.copy_state never called or old @work + Parser.feed.calls.size < work_limit
+  }
 
   var next = first
   while next < @insertions.size and @insertions[next].cost == @insertions[first].cost {
+    invariant Parser.feed.calls.size == @work - old @work
+    invariant Parser.copy_state never called or @work < work_limit
+
     token = @insertions[next].token
     fork = scratch.fork()
     @work += 1
@@ -145,9 +155,13 @@ fn Explorer.search_after(
 // Feeds the input from a new node until the repair is complete, the parser rejects a token or the
 // path merges with another. Edits are queued at each node on the way.
 fn Explorer.advance_from(edit self, start: NodeId, scratch: Scratch, input: Input) {
+  claim Parser.feed.calls.size == @work - old @work
+
   cost = @graph.cost(start)
   var node = start
   while @graph.place(node).accepted < input.options.required {
+    invariant Parser.feed.calls.size == @work - old @work
+
     @queue_edits(node, input)
     next = input.tokens.get(@graph.place(node).position)
     @work += 1

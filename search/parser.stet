@@ -71,8 +71,10 @@ pub fn Scratch.feed(self, token: Token?) -> Bool { Parser.feed(@id, token) }
 pub fn Scratch.follow(self, steps: [Step]) -> Bool {
   claim if result { accepted_tokens() == tokens_given(steps) }
   claim result == not (Parser.feed returned false)
+  claim Parser.feed.calls.size <= steps.size
 
   for done, step in steps {
+    invariant Parser.feed.calls.size <= done
     invariant accepted_tokens() == tokens_given(steps[..done])
     invariant not (Parser.feed returned false)
 
@@ -89,8 +91,10 @@ pub fn Scratch.parse(self, tokens: [Token], start: Size, limit: Size) -> Size {
   claim start <= result <= limit
   claim accepted_tokens() == tokens_between(tokens, start, result)
   claim (result < limit) == (Parser.feed returned false)
+  claim Parser.feed.calls.size == min(result + 1, limit) - start
 
   for position in start..limit {
+    invariant Parser.feed.calls.size == position - start
     invariant accepted_tokens() == tokens_between(tokens, start, position)
     invariant not (Parser.feed returned false)
 
