@@ -48,24 +48,29 @@ pub spec fn tokens_between(tokens: [Token], start: Int, stop: Int) -> [Token?] {
   range_list(start, stop).map(position => tokens.get(position))
 }
 
-// A copy of a parser state. Its cleanup is for a call that's aborted, as when a callback fails.
-// Otherwise end it with `release`.
-pub unique type Scratch { id: StateId } cleanup Parser.release(id)
+// Releases a copy if the call is aborted, as when a callback fails.
+unique type Held { id: StateId } cleanup Parser.release(id)
 
-pub fn Scratch.of(state: StateId) -> Scratch { Scratch { id: Parser.copy_state(state) } }
+// A copy of a parser state. It can't just be dropped, because a cleanup whose callback fails is run
+// again, which would release the state twice.
+pub unique type Scratch { held: Held } must finish
 
-pub fn Scratch.fork(self) -> Scratch { Scratch.of(@id) }
+pub fn Scratch.of(state: StateId) -> Scratch {
+  Scratch { held: Held { id: Parser.copy_state(state) } }
+}
+
+pub fn Scratch.fork(self) -> Scratch { Scratch.of(@held.id) }
 
 pub fn Scratch.release(take self) {
-  // A cleanup whose callback fails is run again, which would release the state twice.
-  id = @id
-  @cancel_cleanup()
+  Scratch { held } = take self
+  id = held.id
+  held.cancel_cleanup()
   Parser.release(id)
 }
 
-pub fn Scratch.fingerprint(self) -> u64? { Parser.fingerprint(@id) }
+pub fn Scratch.fingerprint(self) -> u64? { Parser.fingerprint(@held.id) }
 
-pub fn Scratch.feed(self, token: Token?) -> Bool { Parser.feed(@id, token) }
+pub fn Scratch.feed(self, token: Token?) -> Bool { Parser.feed(@held.id, token) }
 
 // Takes the steps in order, and returns false if the parser rejects one.
 pub fn Scratch.follow(self, steps: [Step]) -> Bool {

@@ -12,18 +12,28 @@ test "a fork is fed and released without changing its source" {
   expect Parser.copies.is_empty() and Parser.release.calls.size == 2
 }
 
-test "a copy that's dropped is released" {
-  _ = Scratch.of(origin)
+test "a copy that's still held is released by its cleanup" {
+  _ = Held { id: Parser.copy_state(origin) }
   expect Parser.copies.is_empty() and Parser.release.calls.size == 1
 }
 
+fn follows(steps: Str) -> Bool uses Parser {
+  scratch = Scratch.of(origin)
+  is_accepted = scratch.follow(steps_of(steps))
+  scratch.release()
+  is_accepted
+}
+
 test "following steps skips deleted tokens, and stops at a rejected one" {
-  expect Scratch.of(origin).follow(steps_of("d? i+ an"))
-  expect not Scratch.of(origin).follow(steps_of("i+ a+ an"))
+  expect follows("d? i+ an")
+  expect not follows("i+ a+ an")
 }
 
 fn parse(text: Str, start: Size, limit: Size) -> Size uses Parser {
-  Scratch.of(origin).parse(tokens_of(text), start, limit)
+  scratch = Scratch.of(origin)
+  stop = scratch.parse(tokens_of(text), start, limit)
+  scratch.release()
+  stop
 }
 
 test parse {
