@@ -21,5 +21,5 @@
 - Any token can be deleted, and every edit costs at least 1. A token whose `insert` is `None` is never inserted.
 - If the required tokens already parse, the first repair has no steps and costs 0.
 - A token whose kind has no costs is refused by `Search::new`.
-- A canceled run returns `Canceled` even if it had found repairs. Another run, with a budget of 0, returns them.
+- A canceled run returns `Canceled` even if it had found repairs. Another run, with a budget of 0, returns them unless it's canceled too.
 - Once a search has failed with `InconsistentParser`, every later run of it does too.

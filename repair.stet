@@ -7,6 +7,7 @@ import ./search/steps { Token, TokenCosts }
 import ./search/vetting {
   InconsistentParser, Repair, can_resume, is_ranked, price, vet_and_rank, was_vetted,
 }
+import ./search/watch { Canceled, Watch }
 
 claim never uses Parser except [Search.run]
 
@@ -36,6 +37,8 @@ pub type Search {
   skipped: Size = 0,
   // What was explored can't be trusted once the parser has contradicted itself.
   is_spoiled: Bool = false,
+  // The last run was canceled, so it may have had repairs that it didn't return.
+  was_canceled: Bool = false,
 }
 
 // Prepares a search. `tokens` is the rest of the input, from the one that the parser rejected, and
@@ -61,7 +64,7 @@ export fn Search.new(tokens: [Token], costs: [TokenCosts], options: Options) -> 
 //
 // `budget` is how many tokens the search may feed or delete. The edit that uses it up is seen
 // through, and checking the repairs or finding a place to resume comes on top. `is_canceled` is
-// asked often, and stops the run by returning true.
+// asked at least once for every 64 tokens that are fed, and stops the run by returning true.
 export fn Search.run(edit self, state: StateId, budget: Size, is_canceled: fn() -> Bool) -> Outcome
     fails InconsistentParser {
   // Every repair and every place to resume has just been tried on the parser.
@@ -70,7 +73,7 @@ export fn Search.run(edit self, state: StateId, budget: Size, is_canceled: fn() 
   }
 
   claim if succeeds and result is :out_of_budget(some(position)) {
-    can_resume(state, @input, position) returned true
+    can_resume(state, @input, position, _) returned true
   }
 
   // A costlier repair never outranks a cheaper one, by the caller's own costs.
@@ -91,36 +94,55 @@ export fn Search.run(edit self, state: StateId, budget: Size, is_canceled: fn() 
 
   if @is_spoiled { fail InconsistentParser {} }
 
+  @was_canceled = false
+  @carry_on(state, budget, is_canceled) catch e {
+    match e {
+      Canceled(_) => {
+        @was_canceled = true
+        :canceled
+      }
+      InconsistentParser(failure) => {
+        @is_spoiled = true
+        fail failure
+      }
+    }
+  }
+}
+
+// Whether the outcome is final. Until then, another run may find repairs, or better ones.
+export fn Search.is_finished(self) -> Bool { not @was_canceled and @explorer.is_finished(@input) }
+
+fn Search.carry_on(edit self, state: StateId, budget: Size, is_canceled: fn() -> Bool) -> Outcome {
+  claim copies_are_released()
+
+  var watch = Watch {}
   work_limit = @explorer.work + budget
   while not @is_finished() and @explorer.work < work_limit {
     invariant copies_are_released()
     invariant Parser.feed.calls.size <= @explorer.work - old @explorer.work
 
-    if is_canceled() { return :canceled }
-    @explorer.make_move(state, @input, work_limit) catch e { @spoil(e) }
+    watch.check(is_canceled)
+    @explorer.make_move(state, @input, work_limit, () => watch.step(is_canceled))
   }
 
-  repairs = vet_and_rank(state, @input, @explorer.proposals(@input)) catch e { @spoil(e) }
+  proposals = @explorer.proposals(@input, () => watch.step(is_canceled))
+  repairs = vet_and_rank(state, @input, proposals, () => watch.step(is_canceled))
   if not repairs.is_empty() { return :repaired(repairs) }
   if @is_finished() { :no_repair } else { @find_place_to_resume(state, is_canceled) }
-}
-
-// Whether the outcome is final. Until then, another run may find repairs, or better ones.
-export fn Search.is_finished(self) -> Bool { @explorer.is_finished(@input) }
-
-fn Search.spoil(edit self, failure: InconsistentParser) -> never {
-  @is_spoiled = true
-  fail failure
 }
 
 fn Search.find_place_to_resume(edit self, state: StateId, is_canceled: fn() -> Bool) -> Outcome {
   claim copies_are_released()
 
+  var watch = Watch {}
   while @skipped < @input.finish() {
     invariant copies_are_released()
 
-    if is_canceled() { return :canceled }
-    if can_resume(state, @input, @skipped) { return :out_of_budget(@skipped) }
+    watch.check(is_canceled)
+    if can_resume(state, @input, @skipped, () => watch.step(is_canceled)) {
+      return :out_of_budget(@skipped)
+    }
+
     @skipped += 1
   }
 

@@ -1,5 +1,5 @@
 import ./search/fakes {
-  FakeParser, Fingerprints, origin, parser_after, steps_of, tokens_of, unit_costs,
+  FakeParser, Fingerprints, Mode, origin, parser_after, steps_of, tokens_of, unit_costs,
 }
 import ./search/parser { Parser }
 import ./search/steps { Step }
@@ -177,6 +177,86 @@ test "looking for a place to resume can be canceled" with Parser = parser_after(
   expect search.run(origin, 0, () => Parser.feeds == 2) == :canceled
   expect Parser.feeds == 2 and Parser.copies.is_empty()
   expect search.run(origin, 0, () => false) == :out_of_budget(5)
+}
+
+// Work that's long, though it's all in one move, or comes after the last.
+type LongWork = reach | required_tokens | insertions | ties | place_to_resume
+
+// A parser, a search that does that work, and a budget for it.
+fn LongWork.prepare(self) -> (FakeParser, Search, Size) {
+  sums = tokens_of("?" + "+n".repeat(200))
+  far = Options { lookahead: endless }
+  strict = Options { required: endless }
+  match self {
+    :reach => (parser_after("n"), Search.new(sums, unit_costs, far), 10)
+    :required_tokens => (parser_after("n"), Search.new(sums, unit_costs, strict), 10)
+    :place_to_resume => (parser_after("n"), Search.new(sums, unit_costs, strict), 0)
+    :insertions => {
+      // Only the last of 300 kinds of token is accepted.
+      next = List.filled_by(300, kind => if kind == 299 { some(u8(1)) } else { none })
+      modes = [Mode { next, can_end: false }, Mode { next, can_end: true }]
+      costs = List.filled(300, TokenCosts {})
+      (FakeParser { grammar: :automaton(modes) }, Search.new([], costs, Options {}), ample)
+    }
+    :ties => {
+      // Any 8 tokens will do, and there are two kinds.
+      modes = List.filled_by(9, at => Mode { next: [u8(min(at + 1, 8)); 2], can_end: at == 8 })
+      search = Search.new([], unit_costs[..2], Options { max_repairs: 100 })
+      (FakeParser { grammar: :automaton(modes) }, search, ample)
+    }
+  }
+}
+
+test "no more than 64 tokens are fed without asking whether to stop" {
+  (fake, prepared, budget) = each(LongWork.all).prepare()
+  var parser = fake, search = prepared, fed_when_asked = 0
+  with Parser = edit parser {
+    _ = search.run(origin, budget, () => {
+      expect Parser.feed.calls.size - fed_when_asked <= 64
+      fed_when_asked = Parser.feed.calls.size
+      false
+    })
+  }
+
+  expect parser.feeds > 300 and parser.feeds - fed_when_asked <= 64
+}
+
+test "long work stops at once when it's canceled, and ends the same way when it's run again" {
+  (fake, prepared, budget) = each(LongWork.all).prepare()
+  var parser = copy fake, whole = copy prepared, checks = 0
+  expected = with Parser = edit parser {
+    whole.run(origin, budget, () => {
+      checks += 1
+      false
+    })
+  }
+
+  for cancel_at in 1..=checks {
+    var watched = copy fake, search = copy prepared, asked = 0, fed = 0
+    with Parser = edit watched {
+      outcome = search.run(origin, budget, () => {
+        asked += 1
+        fed = Parser.feed.calls.size
+        asked == cancel_at
+      })
+
+      expect outcome == :canceled and asked == cancel_at and Parser.feed.calls.size == fed
+      expect not search.is_finished()
+      expect search.run(origin, budget, () => false) == expected
+      if whole.is_finished() { expect search.is_finished() }
+    }
+
+    expect watched.copies.is_empty()
+  }
+}
+
+test "listing the repairs that tie can be canceled, before any is checked" {
+  (fake, prepared, budget) = LongWork.ties.prepare()
+  var parser = fake, search = prepared
+  expect (with Parser = edit parser { search.run(origin, budget, () => false) }).steps().size == 100
+  fed = parser.feeds
+  expect (with Parser = edit parser { search.run(origin, budget, () => true) }) == :canceled
+  expect parser.feeds == fed
 }
 
 test "a search that's continued from another state fails for good"

@@ -8,9 +8,12 @@ import ./parser { Parser, Scratch, StateId, copies_are_released }
 import ./shortlist { Goal, Shortlist }
 import ./steps { Step, Token }
 import ./vetting { InconsistentParser }
+import ./watch { Canceled }
 
 type Action =
   | start
+  // Carries on with the advances that a cancellation interrupted.
+  | advance(NodeId)
   | delete(NodeId)
   // Tries the insertions that cost the same as the one at this index, from there on.
   | insert(NodeId, Size)
@@ -21,7 +24,8 @@ data Move { cost: Int, action: Action }
 // Ties are broken the same way however the queue got there, so the results are repeatable.
 fn Move.order(self) -> (Int, Int) {
   match @action {
-    :start => (@cost, 0)
+    // What was interrupted comes first, as it would have without the interruption.
+    :start | :advance(_) => (@cost, -1)
     :delete(node) => (@cost, 2 * node)
     :insert(node, _) => (@cost, 2 * node + 1)
   }
@@ -59,10 +63,10 @@ pub fn Explorer.is_finished(self, input: Input) -> Bool {
 }
 
 // The steps of the best repairs so far, each up to its last edit.
-pub fn Explorer.proposals(self, input: Input) -> List<List<Step>> {
+pub fn Explorer.proposals(self, input: Input, pace: fn() fails Canceled) -> List<List<Step>> {
   var proposals = List<List<Step>>()
   for goal in @shortlist.best_first {
-    for path in @graph.paths(goal.node, input.options.max_repairs - proposals.size) {
+    for path in @graph.paths(goal.node, input.options.max_repairs - proposals.size, pace) {
       proposals.push(path[..path.size - @graph.place(goal.node).accepted])
     }
   }
@@ -71,38 +75,62 @@ pub fn Explorer.proposals(self, input: Input) -> List<List<Step>> {
 }
 
 // Makes the cheapest move that's waiting. It always tries one edit, so that any budget makes
-// progress, and leaves the others for later once `work` has reached `work_limit`.
-pub fn Explorer.make_move(edit self, origin: StateId, input: Input, work_limit: Int) {
+// progress, and leaves the others for later once `work` has reached `work_limit`. If it's
+// canceled, what's left of the move is queued again.
+pub fn Explorer.make_move(
+  edit self,
+  origin: StateId,
+  input: Input,
+  work_limit: Int,
+  pace: fn() fails Canceled,
+) {
   claim copies_are_released()
-  claim Parser.feed.calls.size <= @work - old @work
+  claim if succeeds { Parser.feed.calls.size <= @work - old @work }
 
   move = @moves.pop(comes_before) else panic("the search is finished")
   scratch = Scratch.of(origin)
-  is_rebuilt = match move.action {
-    :start => true
-    :delete(node) | :insert(node, _) => {
-      path = @graph.first_path(node)
-      @work += path.size
-      scratch.follow(path)
+  @act(move, scratch, input, work_limit, pace) catch e {
+    scratch.release()
+    fail e
+  }
+
+  scratch.release()
+}
+
+// `scratch` is a new copy of the state at the point of failure.
+fn Explorer.act(
+  edit self,
+  move: Move,
+  scratch: Scratch,
+  input: Input,
+  work_limit: Int,
+  pace: fn() fails Canceled,
+) {
+  if move.action is :advance(node) | :delete(node) | :insert(node, _) {
+    @rebuild(node, scratch, pace) catch Canceled(e) {
+      @moves.push(move, comes_before)
+      fail e
     }
   }
 
-  if is_rebuilt { @act(move, scratch, input, work_limit) }
-  scratch.release()
-  if not is_rebuilt { fail InconsistentParser {} }
-}
-
-// `scratch` is the state at the move's node.
-fn Explorer.act(edit self, move: Move, scratch: Scratch, input: Input, work_limit: Int) {
   match move.action {
-    :start => @advance_from(@graph.add_root(scratch.fingerprint()), scratch, input)
+    :start => @advance_from(@graph.add_root(scratch.fingerprint()), scratch, input, pace)
+    :advance(node) => @advance_from(node, scratch, input, pace)
     :delete(node) => {
       step = Step.delete(input.tokens[@graph.place(node).position])
       @work += 1
-      @search_after(node, step, move.cost, scratch, input)
+      @search_after(node, step, move.cost, scratch, input, pace)
     }
-    :insert(node, first) => @try_insertions(node, first, move.cost, scratch, input, work_limit)
+    :insert(node, first) =>
+      @try_insertions(node, first, move.cost, scratch, input, work_limit, pace)
   }
+}
+
+// Brings `scratch` from the point of failure to the node.
+fn Explorer.rebuild(edit self, node: NodeId, scratch: Scratch, pace: fn() fails Canceled) {
+  path = @graph.first_path(node, pace)
+  @work += path.size
+  if not scratch.follow(path, pace) { fail InconsistentParser {} }
 }
 
 fn Explorer.try_insertions(
@@ -113,9 +141,10 @@ fn Explorer.try_insertions(
   scratch: Scratch,
   input: Input,
   work_limit: Int,
+  pace: fn() fails Canceled,
 ) {
   claim copies_are_released()
-  claim Parser.feed.calls.size == @work - old @work
+  claim if succeeds { Parser.feed.calls.size == @work - old @work }
 
   // Only the first insertion may begin once the limit is reached.
   claim before Parser.copy_state(_) {
@@ -129,10 +158,18 @@ fn Explorer.try_insertions(
 
     token = @insertions[next].token
     fork = scratch.fork()
-    @work += 1
-    if fork.feed(token) { @search_after(node, :insert(token), cost, fork, input) }
+    {
+      is_accepted = fork.feed(token, pace)
+      @work += 1
+      next += 1
+      if is_accepted { @search_after(node, :insert(token), cost, fork, input, pace) }
+    } catch e {
+      fork.release()
+      @queue_insertions(node, next)
+      fail e
+    }
+
     fork.release()
-    next += 1
     if @work >= work_limit { break }
   }
 
@@ -147,25 +184,33 @@ fn Explorer.search_after(
   cost: Int,
   scratch: Scratch,
   input: Input,
+  pace: fn() fails Canceled,
 ) {
   node = @graph.add_step(from, edit_step, cost, scratch.fingerprint()) else return
-  @advance_from(node, scratch, input)
+  @advance_from(node, scratch, input, pace)
 }
 
 // Feeds the input from a new node until the repair is complete, the parser rejects a token or the
 // path merges with another. Edits are queued at each node on the way.
-fn Explorer.advance_from(edit self, start: NodeId, scratch: Scratch, input: Input) {
-  claim Parser.feed.calls.size == @work - old @work
+fn Explorer.advance_from(
+  edit self,
+  start: NodeId,
+  scratch: Scratch,
+  input: Input,
+  pace: fn() fails Canceled,
+) {
+  claim if succeeds { Parser.feed.calls.size == @work - old @work }
 
   cost = @graph.cost(start)
   var node = start
   while @graph.place(node).accepted < input.options.required {
     invariant Parser.feed.calls.size == @work - old @work
 
-    @queue_edits(node, input)
     next = input.tokens.get(@graph.place(node).position)
+    is_accepted = scratch.feed(next, pace) catch e { @stop_at(node, e) }
     @work += 1
-    if not scratch.feed(next) { return }
+    @queue_edits(node, input)
+    if not is_accepted { return }
 
     token = next else {
       @shortlist.offer(Goal { node, cost, reach: input.horizon() }, input)
@@ -176,9 +221,15 @@ fn Explorer.advance_from(edit self, start: NodeId, scratch: Scratch, input: Inpu
   }
 
   position = min(@graph.place(node).position, input.horizon())
-  reach = scratch.parse(input.tokens, position, input.horizon())
+  reach = scratch.parse(input.tokens, position, input.horizon(), pace) catch e { @stop_at(node, e) }
   @work += min(reach + 1, input.horizon()) - position
   @shortlist.offer(Goal { node, cost, reach }, input)
+}
+
+// Leaves the advances from this node for the next run.
+fn Explorer.stop_at(edit self, node: NodeId, canceled: Canceled) -> never {
+  @moves.push(Move { cost: @graph.cost(node), action: :advance(node) }, comes_before)
+  fail canceled
 }
 
 fn Explorer.queue_edits(edit self, node: NodeId, input: Input) {

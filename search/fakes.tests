@@ -124,3 +124,6 @@ pub FakeParser is Parser {
 pub fn input_of(text: Str, options: Options = Options {}) -> Input {
   Input { tokens: tokens_of(text), costs: unit_costs, options }
 }
+
+// The pace of work that's never canceled.
+pub fn never_cancel() {}

@@ -95,11 +95,13 @@ pub fn Graph.add_step(
 }
 
 // The steps by which a node was first reached.
-pub fn Graph.first_path(self, node: NodeId) -> List<Step> { @paths(node, 1).remove(0) }
+pub fn Graph.first_path<E>(self, node: NodeId, pace: fn() fails E) -> List<Step> {
+  @paths(node, 1, pace).remove(0)
+}
 
 // Up to `limit` of the cheapest paths to a node, beginning with the first that was found. Merging
 // can make their number exponential, so the rest are never looked at.
-pub fn Graph.paths(self, node: NodeId, limit: Size) -> List<List<Step>> {
+pub fn Graph.paths<E>(self, node: NodeId, limit: Size, pace: fn() fails E) -> List<List<Step>> {
   var paths = List<List<Step>>()
 
   // Each is a node, and the steps from there to the end, last first.
@@ -108,6 +110,7 @@ pub fn Graph.paths(self, node: NodeId, limit: Size) -> List<List<Step>> {
     (start, ending) = branches.pop() else break
     var at = start, steps = ending
     while @nodes[at].first is some(link) {
+      pace()
       if paths.size + 1 < limit {
         for other in reverse @nodes[at].merged { branches.push((other.from, steps + [other.step])) }
       }

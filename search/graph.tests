@@ -1,4 +1,4 @@
-import ./fakes { steps_of }
+import ./fakes { never_cancel, steps_of }
 
 fn step(text: Str) -> Step { steps_of(text)[0] }
 
@@ -10,8 +10,8 @@ test "paths that reach the same state at the same cost are merged, and all are k
   expect graph.add_step(root, step("i*"), 1, 1) is none
 
   expect graph.place(number) == Place { position: 1, accepted: 1 } and graph.cost(number) == 1
-  expect graph.first_path(number) == steps_of("i+ an")
-  expect graph.paths(number, 9) == [steps_of("i+ an"), steps_of("i* an")]
+  expect graph.first_path(number, never_cancel) == steps_of("i+ an")
+  expect graph.paths(number, 9, never_cancel) == [steps_of("i+ an"), steps_of("i* an")]
 }
 
 test "a costlier path to a known state is dropped" {
@@ -20,7 +20,8 @@ test "a costlier path to a known state is dropped" {
   operator = graph.add_step(root, step("i+"), 1, 1) else panic("it's new")
   expect graph.add_step(root, step("i*"), 2, 1) is none
   expect graph.add_step(operator, step("in"), 2, 0) is none
-  expect graph.paths(operator, 9) == [steps_of("i+")] and graph.paths(root, 9) == [steps_of("")]
+  expect graph.paths(operator, 9, never_cancel) == [steps_of("i+")]
+    and graph.paths(root, 9, never_cancel) == [steps_of("")]
 }
 
 test "the same state at another place isn't merged" {
@@ -56,6 +57,6 @@ test "a few of 2^100 paths are listed at once" {
     expect graph.add_step(from, step("i*"), cost, u64(cost)) is none
   }
 
-  paths = graph.paths(last, 5)
+  paths = graph.paths(last, 5, never_cancel)
   expect Set.of(paths).size == 5 and paths.all(path => path.size == 100)
 }

@@ -70,12 +70,16 @@ pub fn Scratch.release(take self) {
 
 pub fn Scratch.fingerprint(self) -> u64? { Parser.fingerprint(@held.id) }
 
-pub fn Scratch.feed(self, token: Token?) -> Bool { Parser.feed(@held.id, token) }
+// `pace` can cancel the work by failing, and then the token isn't fed.
+pub fn Scratch.feed<E>(self, token: Token?, pace: fn() fails E) -> Bool {
+  pace()
+  Parser.feed(@held.id, token)
+}
 
 // Takes the steps in order, and returns false if the parser rejects one.
-pub fn Scratch.follow(self, steps: [Step]) -> Bool {
-  claim if result { accepted_tokens() == tokens_given(steps) }
-  claim result == not (Parser.feed returned false)
+pub fn Scratch.follow<E>(self, steps: [Step], pace: fn() fails E) -> Bool {
+  claim if succeeds and result { accepted_tokens() == tokens_given(steps) }
+  claim if succeeds { result == not (Parser.feed returned false) }
   claim Parser.feed.calls.size <= steps.size
 
   for done, step in steps {
@@ -83,7 +87,7 @@ pub fn Scratch.follow(self, steps: [Step]) -> Bool {
     invariant accepted_tokens() == tokens_given(steps[..done])
     invariant not (Parser.feed returned false)
 
-    if step.fed() is some(token) and not @feed(token) { return false }
+    if step.fed() is some(token) and not @feed(token, pace) { return false }
   }
 
   true
@@ -91,19 +95,25 @@ pub fn Scratch.follow(self, steps: [Step]) -> Bool {
 
 // Feeds the input from position `start` up to `limit`, and returns the position of the token that
 // was rejected, or else `limit`. The end of the input counts as a token, at `tokens.size`.
-pub fn Scratch.parse(self, tokens: [Token], start: Size, limit: Size) -> Size {
+pub fn Scratch.parse<E>(
+  self,
+  tokens: [Token],
+  start: Size,
+  limit: Size,
+  pace: fn() fails E,
+) -> Size {
   require start <= limit <= tokens.size + 1
-  claim start <= result <= limit
-  claim accepted_tokens() == tokens_between(tokens, start, result)
-  claim (result < limit) == (Parser.feed returned false)
-  claim Parser.feed.calls.size == min(result + 1, limit) - start
+  claim if succeeds { start <= result <= limit }
+  claim if succeeds { accepted_tokens() == tokens_between(tokens, start, result) }
+  claim if succeeds { (result < limit) == (Parser.feed returned false) }
+  claim if succeeds { Parser.feed.calls.size == min(result + 1, limit) - start }
 
   for position in start..limit {
     invariant Parser.feed.calls.size == position - start
     invariant accepted_tokens() == tokens_between(tokens, start, position)
     invariant not (Parser.feed returned false)
 
-    if not @feed(tokens.get(position)) { return position }
+    if not @feed(tokens.get(position), pace) { return position }
   }
 
   limit

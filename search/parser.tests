@@ -1,13 +1,13 @@
-import ./fakes { origin, parser_after, steps_of, tokens_of }
+import ./fakes { never_cancel, origin, parser_after, steps_of, tokens_of }
 
 with Parser = parser_after("(n")
 
 test "a fork is fed and released without changing its source" {
   source = Scratch.of(origin)
   fork = source.fork()
-  expect fork.follow(steps_of("i)")) and fork.fingerprint() != source.fingerprint()
+  expect fork.follow(steps_of("i)"), never_cancel) and fork.fingerprint() != source.fingerprint()
   fork.release()
-  expect Parser.copies.size == 1 and not source.feed(none)
+  expect Parser.copies.size == 1 and not source.feed(none, never_cancel)
   source.release()
   expect Parser.copies.is_empty() and Parser.release.calls.size == 2
 }
@@ -19,7 +19,7 @@ test "a copy that's still held is released by its cleanup" {
 
 fn follows(steps: Str) -> Bool uses Parser {
   scratch = Scratch.of(origin)
-  is_accepted = scratch.follow(steps_of(steps))
+  is_accepted = scratch.follow(steps_of(steps), never_cancel)
   scratch.release()
   is_accepted
 }
@@ -31,7 +31,7 @@ test "following steps skips deleted tokens, and stops at a rejected one" {
 
 fn parse(text: Str, start: Size, limit: Size) -> Size uses Parser {
   scratch = Scratch.of(origin)
-  stop = scratch.parse(tokens_of(text), start, limit)
+  stop = scratch.parse(tokens_of(text), start, limit, never_cancel)
   scratch.release()
   stop
 }

@@ -7,6 +7,7 @@ import ./parser {
   Parser, Scratch, StateId, accepted_tokens, copies_are_released, tokens_between, tokens_given,
 }
 import ./steps { Step, Token, TokenCosts }
+import ./watch { Canceled }
 
 // A way to get past a syntax error.
 pub data Repair {
@@ -63,7 +64,7 @@ spec fn required_tokens(input: Input, start: Int) -> [Token?] {
 }
 
 // Replays the steps on a new copy of `origin`, and returns none unless they repair the error.
-pub fn vet(origin: StateId, input: Input, steps: [Step]) -> Repair? {
+pub fn vet(origin: StateId, input: Input, steps: [Step], pace: fn() fails Canceled) -> Repair? {
   // One copy of `origin` is fed, up to its first rejection.
   claim Parser.copy_state.calls.size <= 1
   claim before Parser.feed(id, _) {
@@ -72,13 +73,13 @@ pub fn vet(origin: StateId, input: Input, steps: [Step]) -> Repair? {
 
   // It accepted the steps of a repair, and then the required tokens.
   spec used = tokens_used(steps)
-  claim if result is not none {
+  claim if succeeds and result is not none {
     used.is_prefix_of(input.tokens)
       and (tokens_given(steps) + required_tokens(input, used.size)).is_prefix_of(accepted_tokens())
   }
 
   claim copies_are_released()
-  claim if result is some(repair) {
+  claim if succeeds and result is some(repair) {
     repair.steps == steps and repair.cost == price(steps, input.costs)
   }
 
@@ -89,10 +90,12 @@ pub fn vet(origin: StateId, input: Input, steps: [Step]) -> Repair? {
   target = input.target(start)
 
   scratch = Scratch.of(origin)
-  stop = if scratch.follow(steps) {
-    scratch.parse(input.tokens, start, max(target, input.horizon()))
-  } else {
-    0
+  stop = {
+    limit = max(target, input.horizon())
+    if scratch.follow(steps, pace) { scratch.parse(input.tokens, start, limit, pace) } else { 0 }
+  } catch e {
+    scratch.release()
+    fail e
   }
 
   scratch.release()
@@ -104,13 +107,18 @@ pub fn vet(origin: StateId, input: Input, steps: [Step]) -> Repair? {
 
 // `vet` has returned this repair.
 pub spec fn was_vetted(repair: Repair, origin: StateId, input: Input) -> Bool {
-  any vet(state, problem, _) returned found {
+  any vet(state, problem, _, _) returned found {
     state == origin and problem == input and found == repair
   }
 }
 
 // Returns a repair for each proposal, best first. Those that tie keep their order.
-pub fn vet_and_rank(origin: StateId, input: Input, proposals: [List<Step>]) -> List<Repair> {
+pub fn vet_and_rank(
+  origin: StateId,
+  input: Input,
+  proposals: [List<Step>],
+  pace: fn() fails Canceled,
+) -> List<Repair> {
   claim if succeeds {
     every repair in result { was_vetted(repair, origin, input) }
   }
@@ -123,7 +131,7 @@ pub fn vet_and_rank(origin: StateId, input: Input, proposals: [List<Step>]) -> L
 
   var repairs = List<Repair>()
   for steps in proposals {
-    repairs.push(vet(origin, input, steps) else fail InconsistentParser {})
+    repairs.push(vet(origin, input, steps, pace) else fail InconsistentParser {})
   }
 
   repairs.sort_by(repair => (repair.cost, -repair.reach))
@@ -131,16 +139,25 @@ pub fn vet_and_rank(origin: StateId, input: Input, proposals: [List<Step>]) -> L
 }
 
 // Whether parsing can continue if the tokens before `position` are skipped.
-pub fn can_resume(origin: StateId, input: Input, position: Size) -> Bool {
+pub fn can_resume(
+  origin: StateId,
+  input: Input,
+  position: Size,
+  pace: fn() fails Canceled,
+) -> Bool {
   claim Parser.copy_state.calls.size <= 1
   claim before Parser.feed(id, _) { Parser.copy_state(origin) returned id }
-  claim result == not (Parser.feed returned false)
-  claim if result { accepted_tokens() == required_tokens(input, position) }
+  claim if succeeds { result == not (Parser.feed returned false) }
+  claim if succeeds and result { accepted_tokens() == required_tokens(input, position) }
   claim copies_are_released()
 
   target = input.target(position)
   scratch = Scratch.of(origin)
-  stop = scratch.parse(input.tokens, position, target)
+  stop = scratch.parse(input.tokens, position, target, pace) catch e {
+    scratch.release()
+    fail e
+  }
+
   scratch.release()
   stop == target
 }

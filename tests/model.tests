@@ -2,11 +2,13 @@
 
 import random
 import /repair { Outcome, Search }
-import /search/fakes { FakeParser, Fingerprints, Grammar, Mode, State, origin }
-import /search/input { Options }
+import /search/explorer { Explorer }
+import /search/fakes { FakeParser, Fingerprints, Grammar, Mode, State, never_cancel, origin }
+import /search/input { Input, Options }
 import /search/parser { Parser }
 import /search/steps { Step, Token, TokenCosts }
 import /search/vetting { InconsistentParser, Repair }
+import /search/watch { Canceled }
 
 data Case {
   grammar: Grammar,
@@ -147,9 +149,13 @@ fn Case.expected(self) -> List<Repair> {
     .sorted_by(repair => (repair.cost, -repair.reach))
 }
 
+fn Case.parser(self, fingerprints: Fingerprints = :exact) -> FakeParser {
+  FakeParser { grammar: @grammar, start: @start, fingerprints, rotation: @rotation }
+}
+
 // Gives one search each of the budgets in turn, and returns the last outcome.
 fn Case.run(self, budgets: [Size], fingerprints: Fingerprints = :exact) -> Outcome {
-  var fake = FakeParser { grammar: @grammar, start: @start, fingerprints, rotation: @rotation }
+  var fake = @parser(fingerprints)
   var search = Search.new(@tokens, @costs, @options), outcome = Outcome.canceled
   for budget in budgets {
     outcome = with Parser = edit fake { search.run(origin, budget, () => false) }
@@ -185,6 +191,35 @@ test "a search that's run a little at a time ends the same way" (seed: u64, budg
   case = each_case(seed)
   if case.expected().is_empty() { return }
   expect case.run(List.filled(ample, 1 + budget % 8)) == case.run([ample])
+}
+
+// What a whole search proposes, if it's canceled after each of these numbers of steps in turn.
+fn Case.proposals(self, stretches: [u8]) -> List<List<Step>> {
+  input = Input { tokens: @tokens, costs: @costs, options: @options }
+  var fake = @parser(), explorer = Explorer.new(input), cancellations = 0, steps = 0
+  while not explorer.is_finished(input) {
+    with Parser = edit fake {
+      explorer.make_move(origin, input, Int.max_value(), () => {
+        if stretches.get(cancellations) is some(stretch) and steps == stretch { fail Canceled {} }
+        steps += 1
+      }) catch Canceled(_) {
+        cancellations += 1
+        steps = 0
+      }
+    }
+
+    expect fake.copies.is_empty()
+  }
+
+  explorer.proposals(input, never_cancel)
+}
+
+// A run only asks now and then, so this cancels the explorer itself, to reach every step.
+test "a search that's canceled at any steps ends the same way" (seed: u64) {
+  case = each_case(seed)
+  if case.expected().is_empty() { return }
+  var rng = random.new(seed)
+  expect case.proposals(List.filled_by(200, _ => u8(rng.below(12)))) == case.proposals([])
 }
 
 test "with no budget, the place to resume is the first that works" (seed: u64) {

@@ -21,13 +21,20 @@ struct Audit {
     panics: bool,
 }
 
+fn fail<T>(panics: bool) -> Result<T, BoxError> {
+    if panics {
+        std::panic::resume_unwind(Box::new("the callback panicked"));
+    }
+    Err("the callback failed".into())
+}
+
 impl Audit {
     fn call(&self) -> Result<(), BoxError> {
         let call = self.calls.replace(self.calls.get() + 1);
-        match (self.failing.contains(&call), self.panics) {
-            (false, _) => Ok(()),
-            (true, false) => Err("the callback failed".into()),
-            (true, true) => std::panic::resume_unwind(Box::new("the callback panicked")),
+        if self.failing.contains(&call) {
+            fail(self.panics)
+        } else {
+            Ok(())
         }
     }
 
@@ -130,6 +137,54 @@ fn after_a_cancellation_at_any_point() {
             if asked < cancel_at {
                 break;
             }
+        }
+    }
+}
+
+/// A run that's mostly asked about cancellation while it holds one or two copies.
+fn far_reaching() -> (Search, Audit) {
+    at_error(&format!("let x = 1 2{};", " + 3".repeat(100)))
+}
+
+#[test]
+fn when_a_cancellation_fails_or_panics_or_the_releases_after_it_do() {
+    let ((mut search, mut whole), mut checks) = (far_reaching(), 0);
+    let count = || {
+        checks += 1;
+        Ok(false)
+    };
+    search.run(ORIGIN, 10_000, count, &mut whole).unwrap();
+
+    for (stop_at, panics) in (1..=checks).flat_map(|at| [(at, false), (at, true)]) {
+        // Runs until that check, which gets its answer from `stop`.
+        let run = |failing, stop: &dyn Fn() -> Result<bool, BoxError>| {
+            let ((mut search, mut audit), mut asked) = (far_reaching(), 0);
+            (audit.failing, audit.panics) = (failing, panics);
+            let is_canceled = || {
+                asked += 1;
+                if asked == stop_at {
+                    stop()
+                } else {
+                    Ok(false)
+                }
+            };
+            let run = || search.run(ORIGIN, 10_000, is_canceled, &mut audit);
+            let result = catch_unwind(AssertUnwindSafe(run));
+            audit.assert_balanced();
+            (result, audit.calls.get())
+        };
+        let assert_aborted = |result| match result {
+            Ok(result) => assert!(!panics && matches!(result, Err(Error::Call(_)))),
+            Err(_) => assert!(panics),
+        };
+
+        assert_aborted(run(0..0, &|| fail(panics)).0);
+
+        // The last two callbacks of a canceled run include the release of each copy that it held.
+        let (result, calls) = run(0..0, &|| Ok(true));
+        assert_eq!(result.unwrap().unwrap(), Outcome::Canceled);
+        for first in calls.saturating_sub(2)..calls {
+            assert_aborted(run(first..first + 1, &|| Ok(true)).0);
         }
     }
 }
