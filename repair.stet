@@ -2,7 +2,7 @@
 
 import ./search/explorer { Explorer }
 import ./search/input { Input, Options }
-import ./search/parser { Parser, StateId, copies_are_released }
+import ./search/parser { Parser, Scratch, StateId, copies_are_released, is_live }
 import ./search/steps { Token, TokenCosts }
 import ./search/vetting {
   InconsistentParser, Repair, can_resume, is_ranked, price, vet_and_rank, was_vetted,
@@ -88,9 +88,15 @@ export fn Search.run(edit self, state: StateId, budget: Size, is_canceled: fn() 
   // Every token that the search feeds counts, and no move begins once they add up to the budget.
   claim before Explorer.make_move(_) { Parser.feed.calls.size < budget }
 
-  // Each copy is released once, and nothing but a copy is released or fed.
+  // Each copy is released once, and is only used until then. The caller's state is only copied.
   claim copies_are_released()
   claim before Parser.feed(id, _) { Parser.copy_state returned id }
+  claim before Parser.feed(id, _) { is_live(id) }
+  claim before Parser.fingerprint(id) { is_live(id) }
+  claim before Parser.copy_state(id) { id == state or is_live(id) }
+
+  // Only an abort's cleanup releases a copy in another way, and a proof can't see that.
+  claim before Scratch.release(scratch) { is_live(scratch.id()) }
 
   if @is_spoiled { fail InconsistentParser {} }
 

@@ -4,7 +4,7 @@
 
 import ./graph { Graph, NodeId }
 import ./input { Input }
-import ./parser { Parser, Scratch, StateId, copies_are_released }
+import ./parser { Parser, Scratch, StateId, copies_are_released, is_live }
 import ./shortlist { Goal, Shortlist }
 import ./steps { Step, Token }
 import ./vetting { InconsistentParser }
@@ -144,6 +144,10 @@ fn Explorer.try_insertions(
   pace: fn() fails Canceled,
 ) {
   claim copies_are_released()
+  claim before Parser.copy_state(id) { id == scratch.id() and copies_are_released() }
+  claim before Parser.feed(id, _) { is_live(id) }
+  claim before Parser.fingerprint(id) { is_live(id) }
+  claim before Scratch.release(released) { is_live(released.id()) }
   claim if succeeds { Parser.feed.calls.size == @work - old @work }
 
   // Only the first insertion may begin once the limit is reached.
@@ -154,6 +158,7 @@ fn Explorer.try_insertions(
   var next = first
   while next < @insertions.size and @insertions[next].cost == @insertions[first].cost {
     invariant Parser.feed.calls.size == @work - old @work
+    invariant copies_are_released()
     invariant Parser.copy_state never called or @work < work_limit
 
     token = @insertions[next].token

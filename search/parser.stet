@@ -31,6 +31,12 @@ pub spec fn copies_are_released() -> Bool {
   }
 }
 
+// The id is that of a copy which has been made, and hasn't been released yet.
+pub spec fn is_live(id: StateId) -> Bool {
+  Parser.copy_state.calls.count(call => call.result == id)
+    > Parser.release.calls.count(call => call.args.state == id)
+}
+
 // The tokens that the parser has accepted so far, in order.
 pub spec fn accepted_tokens() -> [Token?] {
   Parser.feed.calls.filter(call => call.result == true).map(call => call.args.token)
@@ -59,9 +65,15 @@ pub fn Scratch.of(state: StateId) -> Scratch {
   Scratch { held: Held { id: Parser.copy_state(state) } }
 }
 
+pub spec fn Scratch.id(self) -> StateId { @held.id }
+
 pub fn Scratch.fork(self) -> Scratch { Scratch.of(@held.id) }
 
 pub fn Scratch.release(take self) {
+  claim if succeeds {
+    Parser.release.calls.size == 1 and Parser.release(@id()) called
+  }
+
   Scratch { held } = take self
   id = held.id
   held.cancel_cleanup()

@@ -4,7 +4,8 @@
 
 import ./input { Input }
 import ./parser {
-  Parser, Scratch, StateId, accepted_tokens, copies_are_released, tokens_between, tokens_given,
+  Parser, Scratch, StateId, accepted_tokens, copies_are_released, is_live, tokens_between,
+  tokens_given,
 }
 import ./steps { Step, Token, TokenCosts }
 import ./watch { Canceled }
@@ -70,6 +71,8 @@ pub fn vet(origin: StateId, input: Input, steps: [Step], pace: fn() fails Cancel
   claim before Parser.feed(id, _) {
     Parser.copy_state(origin) returned id and not (Parser.feed returned false)
   }
+
+  claim before Parser.feed(id, _) { is_live(id) }
 
   // It accepted the steps of a repair, and then the required tokens.
   spec used = tokens_used(steps)
@@ -146,7 +149,7 @@ pub fn can_resume(
   pace: fn() fails Canceled,
 ) -> Bool {
   claim Parser.copy_state.calls.size <= 1
-  claim before Parser.feed(id, _) { Parser.copy_state(origin) returned id }
+  claim before Parser.feed(id, _) { Parser.copy_state(origin) returned id and is_live(id) }
   claim if succeeds { result == not (Parser.feed returned false) }
   claim if succeeds and result { accepted_tokens() == required_tokens(input, position) }
   claim copies_are_released()
