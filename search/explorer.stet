@@ -4,7 +4,7 @@
 
 import ./graph { Graph, NodeId }
 import ./input { Input }
-import ./parser { Parser, Scratch, StateId, copies_are_released, is_live }
+import ./parser { Parser, Scratch, accepted_tokens, StateId, copies_are_released, is_live }
 import ./shortlist { Goal, Shortlist }
 import ./steps { Step, Token }
 import ./vetting { InconsistentParser }
@@ -106,6 +106,9 @@ fn Explorer.act(
   work_limit: Int,
   pace: fn() fails Canceled,
 ) {
+  claim copies_are_released()
+  claim if succeeds { Parser.feed.calls.size <= @work - old @work }
+
   if move.action is :advance(node) | :delete(node) | :insert(node, _) {
     @rebuild(node, scratch, pace) catch Canceled(e) {
       @moves.push(move, comes_before)
@@ -128,6 +131,8 @@ fn Explorer.act(
 
 // Brings `scratch` from the point of failure to the node.
 fn Explorer.rebuild(edit self, node: NodeId, scratch: Scratch, pace: fn() fails Canceled) {
+  claim if succeeds { Parser.feed.calls.size <= @work - old @work }
+
   path = @graph.first_path(node, pace)
   @work += path.size
   if not scratch.follow(path, pace) { fail InconsistentParser {} }
@@ -191,6 +196,8 @@ fn Explorer.search_after(
   input: Input,
   pace: fn() fails Canceled,
 ) {
+  claim if succeeds { Parser.feed.calls.size == @work - old @work }
+
   node = @graph.add_step(from, edit_step, cost, scratch.fingerprint()) else return
   @advance_from(node, scratch, input, pace)
 }
@@ -204,12 +211,27 @@ fn Explorer.advance_from(
   input: Input,
   pace: fn() fails Canceled,
 ) {
+  require @graph.place(start).position <= input.tokens.size
+
   claim if succeeds { Parser.feed.calls.size == @work - old @work }
+
+  // A goal has had the required tokens or finished, and its reach is as far as the parser got.
+  spec from = old @graph.place(start)
+  claim before Shortlist.offer(_, goal, _) {
+    parsed_to = from.position + accepted_tokens().size
+    is_at_end = parsed_to == input.tokens.size + 1
+    (from.accepted + accepted_tokens().size >= input.options.required or is_at_end)
+      and goal.reach == min(parsed_to, input.options.lookahead)
+      and (parsed_to >= input.options.lookahead or is_at_end or Parser.feed returned false)
+  }
 
   cost = @graph.cost(start)
   var node = start
   while @graph.place(node).accepted < input.options.required {
     invariant Parser.feed.calls.size == @work - old @work
+    invariant @graph.place(node).position == from.position + accepted_tokens().size
+    invariant @graph.place(node).position <= input.tokens.size
+    invariant @graph.place(node).accepted == from.accepted + accepted_tokens().size
 
     next = input.tokens.get(@graph.place(node).position)
     is_accepted = scratch.feed(next, pace) catch e { @stop_at(node, e) }

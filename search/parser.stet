@@ -42,6 +42,11 @@ pub spec fn accepted_tokens() -> [Token?] {
   Parser.feed.calls.filter(call => call.result == true).map(call => call.args.token)
 }
 
+// The parser has rejected the input's token at this position, or its end.
+pub spec fn was_rejected(tokens: [Token], position: Int) -> Bool {
+  any Parser.feed(_, token) returned false { token == tokens.get(position) }
+}
+
 // The tokens that these steps give to the parser.
 pub spec fn tokens_given(steps: [Step]) -> [Token?] {
   steps.filter(step => step is not :delete(_)).map(step => match step {
@@ -118,6 +123,7 @@ pub fn Scratch.parse<E>(
   claim if succeeds { start <= result <= limit }
   claim if succeeds { accepted_tokens() == tokens_between(tokens, start, result) }
   claim if succeeds { (result < limit) == (Parser.feed returned false) }
+  claim if succeeds and result < limit { was_rejected(tokens, result) }
   claim if succeeds { Parser.feed.calls.size == min(result + 1, limit) - start }
 
   for position in start..limit {

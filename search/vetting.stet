@@ -5,7 +5,7 @@
 import ./input { Input }
 import ./parser {
   Parser, Scratch, StateId, accepted_tokens, copies_are_released, is_live, tokens_between,
-  tokens_given,
+  tokens_given, was_rejected,
 }
 import ./steps { Step, Token, TokenCosts }
 import ./watch { Canceled }
@@ -79,6 +79,16 @@ pub fn vet(origin: StateId, input: Input, steps: [Step], pace: fn() fails Cancel
   claim if succeeds and result is not none {
     used.is_prefix_of(input.tokens)
       and (tokens_given(steps) + required_tokens(input, used.size)).is_prefix_of(accepted_tokens())
+  }
+
+  // The reach is where that copy stopped accepting the input, or the lookahead if that's nearer.
+  claim if succeeds and result is some(repair) {
+    parsed_to = used.size + accepted_tokens().size - tokens_given(steps).size
+    accepted_tokens() == tokens_given(steps) + tokens_between(input.tokens, used.size, parsed_to)
+      and repair.reach == min(parsed_to, input.options.lookahead)
+      and (parsed_to >= input.options.lookahead
+        or parsed_to == input.tokens.size + 1
+        or was_rejected(input.tokens, parsed_to))
   }
 
   claim copies_are_released()
