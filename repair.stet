@@ -5,7 +5,7 @@ import ./search/input { Input, Options }
 import ./search/parser { Parser, Scratch, StateId, copies_are_released, is_live }
 import ./search/steps { Token, TokenCosts }
 import ./search/vetting {
-  InconsistentParser, Repair, can_resume, is_ranked, price, vet_and_rank, was_vetted,
+  InconsistentParser, Repair, are_permitted, can_resume, is_ranked, price, vet_and_rank, was_vetted,
 }
 import ./search/watch { Canceled, Watch }
 
@@ -81,6 +81,12 @@ export fn Search.run(edit self, state: StateId, budget: Size, is_canceled: fn() 
     not repairs.is_empty()
       and is_ranked(repairs)
       and every repair in repairs { repair.cost == price(repair.steps, @input.costs) }
+  }
+
+  // There aren't too many, and none inserts a token that mustn't be inserted.
+  claim if succeeds and result is :repaired(repairs) {
+    repairs.size <= @input.options.max_repairs
+      and every repair in repairs { are_permitted(repair.steps, @input.costs) }
   }
 
   claim identical(@input, old @input)

@@ -64,6 +64,8 @@ pub fn Explorer.is_finished(self, input: Input) -> Bool {
 
 // The steps of the best repairs so far, each up to its last edit.
 pub fn Explorer.proposals(self, input: Input, pace: fn() fails Canceled) -> List<List<Step>> {
+  claim if succeeds { result.size <= input.options.max_repairs }
+
   var proposals = List<List<Step>>()
   for goal in @shortlist.best_first {
     for path in @graph.paths(goal.node, input.options.max_repairs - proposals.size, pace) {

@@ -102,6 +102,8 @@ pub fn Graph.first_path<E>(self, node: NodeId, pace: fn() fails E) -> List<Step>
 // Up to `limit` of the cheapest paths to a node, beginning with the first that was found. Merging
 // can make their number exponential, so the rest are never looked at.
 pub fn Graph.paths<E>(self, node: NodeId, limit: Size, pace: fn() fails E) -> List<List<Step>> {
+  claim if succeeds { result.size <= limit }
+
   var paths = List<List<Step>>()
 
   // Each is a node, and the steps from there to the end, last first.

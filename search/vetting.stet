@@ -31,7 +31,14 @@ InconsistentParser is Shown {
   }
 }
 
-// What the caller's table charges for these steps.
+// No step inserts a token that the caller's table says should never be inserted.
+pub spec fn are_permitted(steps: [Step], costs: [TokenCosts]) -> Bool {
+  every step in steps {
+    if step is :insert(token) { costs.get(token)?.insert is not none }
+  }
+}
+
+// What the caller's table charges for these steps, if they're permitted.
 pub spec fn price(steps: [Step], costs: [TokenCosts]) -> Int {
   steps.sum(step => match step {
     :insert(token) => Int(costs.get(token)?.insert else 0)
@@ -93,7 +100,9 @@ pub fn vet(origin: StateId, input: Input, steps: [Step], pace: fn() fails Cancel
 
   claim copies_are_released()
   claim if succeeds and result is some(repair) {
-    repair.steps == steps and repair.cost == price(steps, input.costs)
+    repair.steps == steps
+      and are_permitted(steps, input.costs)
+      and repair.cost == price(steps, input.costs)
   }
 
   consumed = steps.filter_map(step => step.consumed())
@@ -139,7 +148,9 @@ pub fn vet_and_rank(
   claim copies_are_released()
   claim if succeeds { result.size == proposals.size and is_ranked(result) }
   claim if succeeds {
-    every repair in result { repair.cost == price(repair.steps, input.costs) }
+    every repair in result {
+      are_permitted(repair.steps, input.costs) and repair.cost == price(repair.steps, input.costs)
+    }
   }
 
   var repairs = List<Repair>()
