@@ -11,6 +11,9 @@ import ./search/watch { Canceled, Watch }
 
 claim never uses Parser except [Search.run]
 
+// Feeding a token in any other way wouldn't give a cancellation its chance.
+claim never uses Parser.feed except [Scratch.feed]
+
 // The input has a kind of token that the table of costs doesn't.
 pub data UnknownToken { position: Size, token: Token }
 
@@ -94,9 +97,12 @@ export fn Search.run(edit self, state: StateId, budget: Size, is_canceled: fn() 
   // Every token that the search feeds counts, and no move begins once they add up to the budget.
   claim before Explorer.make_move(_) { Parser.feed.calls.size < budget }
 
+  // A caller that runs the search until it's finished gets a final answer, and not before then.
+  claim if succeeds and result is :canceled | :out_of_budget(_) { not @is_finished() }
+  claim if succeeds and result is :no_repair { @is_finished() }
+
   // Each copy is released once, and is only used until then. The caller's state is only copied.
   claim copies_are_released()
-  claim before Parser.feed(id, _) { Parser.copy_state returned id }
   claim before Parser.feed(id, _) { is_live(id) }
   claim before Parser.fingerprint(id) { is_live(id) }
   claim before Parser.copy_state(id) { id == state or is_live(id) }
@@ -126,6 +132,7 @@ export fn Search.is_finished(self) -> Bool { not @was_canceled and @explorer.is_
 
 fn Search.carry_on(edit self, state: StateId, budget: Size, is_canceled: fn() -> Bool) -> Outcome {
   claim copies_are_released()
+  claim before Parser.feed(id, _) { is_live(id) }
 
   var watch = Watch {}
   work_limit = @explorer.work + budget

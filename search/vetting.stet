@@ -146,6 +146,7 @@ pub fn vet_and_rank(
   }
 
   claim copies_are_released()
+  claim before Parser.feed(id, _) { is_live(id) }
   claim if succeeds { result.size == proposals.size and is_ranked(result) }
   claim if succeeds {
     every repair in result {
@@ -155,6 +156,8 @@ pub fn vet_and_rank(
 
   var repairs = List<Repair>()
   for steps in proposals {
+    invariant copies_are_released()
+
     repairs.push(vet(origin, input, steps, pace) else fail InconsistentParser {})
   }
 
