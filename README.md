@@ -96,6 +96,7 @@ fn main() -> Result<(), Box<dyn std::error::Error>> {
 - **The budget** is how many tokens the search may feed or delete. The edit that uses it up is seen through. Checking the repairs comes on top, and so does finding a place to resume, which feeds at most `required` tokens for each position that it tries. For a limit on time, test a deadline in `is_canceled`.
 - **Canceling.** `is_canceled` is asked at least once for every 64 tokens that are fed, whatever they're fed for, and also while repairs are listed. Once it says yes, the run only releases its copies and returns `Canceled`, and the search isn't finished.
 - **Carrying on.** Until `search.is_finished()`, you can run it again from an equal state, even after a cancellation, and it continues where it stopped. No copy is kept between runs, so a replay or a look ahead that was interrupted starts over. Runs that are all canceled sooner than one of those takes get nowhere.
+- **Errors end a search.** If a callback returns an error or panics, or a limit that you set with `stet::Limits` stops the run, the `Search` is lost. Later calls on it fail with `ErrorKind::HandleClosed` ("the handle was lost"), so start again with `Search::new`. That goes for `is_canceled` too, so stop a run with `Ok(true)` and not with an error. After `InconsistentParser`, every later run fails the same way.
 - **Copies.** At most two are alive at once, and none after `run` ends, even if a callback returns an error or panics.
 - **Fingerprints.** If two different states have the same one, repairs may be missed, or the run may fail with `InconsistentParser`. You won't be given one that doesn't work.
 - **Speed.** With the sample checker, using up a budget of 100,000 takes about 20 ms, and more if the state is deep. A million tokens with a thousand errors take 0.4 s. `Search::new` copies the rest of the input, so the same file with ten thousand errors takes 3 s.

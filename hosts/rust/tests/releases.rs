@@ -4,7 +4,7 @@ use std::collections::HashMap;
 use std::panic::{catch_unwind, AssertUnwindSafe};
 use std::sync::atomic::{AtomicBool, Ordering};
 use std::{sync::mpsc, thread};
-use stet_repair::stet::{BoxError, Error, Limits};
+use stet_repair::stet::{BoxError, Error, ErrorKind, Limits};
 use stet_repair::{Options, Outcome, Parser, Search};
 use tiny::{grammar::State, lexer::lex, lexer::Kind, recovery::costs};
 
@@ -123,6 +123,31 @@ fn when_the_releases_after_a_failure_fail_too() {
 }
 
 #[test]
+fn a_search_is_lost_once_a_callback_fails_and_a_new_one_works() {
+    for (source, budget) in RUNS {
+        let (mut search, mut whole) = at_error(source);
+        let expected = search.run(ORIGIN, budget, || Ok(false), &mut whole).unwrap();
+
+        for (first, panics) in (0..whole.calls.get()).flat_map(|at| [(at, false), (at, true)]) {
+            let (mut search, mut audit) = at_error(source);
+            (audit.failing, audit.panics) = (first..first + 1, panics);
+            let run = || search.run(ORIGIN, budget, || Ok(false), &mut audit);
+            assert!(!matches!(catch_unwind(AssertUnwindSafe(run)), Ok(Ok(_))));
+
+            let calls = audit.calls.get();
+            let again = search.run(ORIGIN, budget, || Ok(false), &mut audit);
+            assert!(matches!(again, Err(Error::Call(e)) if e.kind == ErrorKind::HandleClosed));
+            assert_eq!(search.is_finished().unwrap_err().kind, ErrorKind::HandleClosed);
+            assert_eq!(audit.calls.get(), calls);
+
+            let (mut new, _) = at_error(source);
+            assert_eq!(new.run(ORIGIN, budget, || Ok(false), &mut audit).unwrap(), expected);
+            audit.assert_balanced();
+        }
+    }
+}
+
+#[test]
 fn after_a_cancellation_at_any_point() {
     for (source, budget) in RUNS {
         for cancel_at in 1.. {
@@ -171,6 +196,7 @@ fn when_a_cancellation_fails_or_panics_or_the_releases_after_it_do() {
             let run = || search.run(ORIGIN, 10_000, is_canceled, &mut audit);
             let result = catch_unwind(AssertUnwindSafe(run));
             audit.assert_balanced();
+            assert_eq!(search.is_finished().is_ok(), matches!(result, Ok(Ok(_))));
             (result, audit.calls.get())
         };
         let assert_aborted = |result| match result {
@@ -221,7 +247,9 @@ fn after_the_memory_limit_is_reached() {
         let (mut search, mut audit) = hopeless();
         let limits = Limits::new().memory(bytes);
         let result = limits.run(|| search.run(ORIGIN, 1 << 56, || Ok(false), &mut audit));
-        assert!(matches!(result, Err(Error::Call(_))));
+        let Err(Error::Call(error)) = result else { panic!("it was stopped") };
+        assert_eq!(search.is_finished().is_err(), error.handles_closed);
+        assert!(error.handles_closed || audit.copies == 0);
         audit.assert_balanced();
     }
 }
