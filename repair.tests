@@ -105,6 +105,16 @@ test "there's no repair if what's missing may not be inserted" {
   expect outcome_at("(n", "+n", costs: costs) == :no_repair
 }
 
+test "each of many kinds of token is offered, whether or not they lead to the same state" {
+  kinds = 300
+  modes = [false, true].map(can_end => Mode { next: List.filled(kinds, some(u8(1))), can_end })
+  fingerprints = each(Fingerprints.exact, :absent)
+  var fake = FakeParser { grammar: :automaton(modes), fingerprints }
+  var search = Search.new([], List.filled(kinds, TokenCosts {}), Options { max_repairs: 1000 })
+  outcome = with Parser = edit fake { search.run(origin, ample, () => false) }
+  expect outcome.steps() == List.filled_by(kinds, kind => List.filled(1, Step.insert(u32(kind))))
+}
+
 test "input that has no error needs no steps" {
   expect outcome_at("n", "+n") == :repaired([Repair { steps: [], cost: 0, reach: 3 }])
 }

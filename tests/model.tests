@@ -187,6 +187,20 @@ test "the repairs are the model's best, with or without merging" (seed: u64) {
   expect repairs_in(outcome).size <= case.options.max_repairs
 }
 
+// The model's costs are only 1 and 2.
+test "multiplying all the costs changes nothing else" (seed: u64) {
+  case = each_case(seed)
+  factor = each(u32(1000), u32.max_value() / 2)
+  costs = case.costs.map(each => TokenCosts {
+    insert: each.insert.map(cost => cost * factor),
+    delete: each.delete * factor,
+  })
+
+  options = Options { ..case.options, extra_cost: case.options.extra_cost * factor }
+  expect repairs_in(Case { ..case, costs, options }.run([2000]))
+    == repairs_in(case.run([2000])).map(repair => Repair { ..repair, cost: repair.cost * factor })
+}
+
 test "a search that's run a little at a time ends the same way" (seed: u64, budget: u8) {
   case = each_case(seed)
   if case.expected().is_empty() { return }
