@@ -14,6 +14,9 @@ claim never uses Parser except [Search.run]
 // Feeding a token in any other way wouldn't give a cancellation its chance.
 claim never uses Parser.feed except [Scratch.feed]
 
+// What's claimed of `Scratch.release` has to cover every release, except an abort's cleanup.
+claim never uses Parser.release except [Scratch.release, parser.release_after_abort]
+
 // The input has a kind of token that the table of costs doesn't.
 pub data UnknownToken { position: Size, token: Token }
 
@@ -106,8 +109,6 @@ export fn Search.run(edit self, state: StateId, budget: Size, is_canceled: fn() 
   claim before Parser.feed(id, _) { is_live(id) }
   claim before Parser.fingerprint(id) { is_live(id) }
   claim before Parser.copy_state(id) { id == state or is_live(id) }
-
-  // Only an abort's cleanup releases a copy in another way, and a proof can't see that.
   claim before Scratch.release(scratch) { is_live(scratch.id()) }
 
   if @is_spoiled { fail InconsistentParser {} }

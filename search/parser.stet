@@ -60,7 +60,9 @@ pub spec fn tokens_between(tokens: [Token], start: Int, stop: Int) -> [Token?] {
 }
 
 // Releases a copy if the call is aborted, as when a callback fails.
-unique type Held { id: StateId } cleanup Parser.release(id)
+unique type Held { id: StateId } cleanup release_after_abort(id)
+
+fn release_after_abort(id: StateId) { Parser.release(id) }
 
 // A copy of a parser state. It can't just be dropped, because a cleanup whose callback fails is run
 // again, which would release the state twice.
