@@ -4,6 +4,7 @@
 - **How does the library know that two searches reached the same state?** Copy, feed and release can't tell it. So there's a fourth callback, `fingerprint`. A parser that has only the three answers `None`, and gets the same repairs without the merging, at a higher price in budget.
 - **Is "a place to resume" in the input, or in the search?** The caller gets both. `OutOfBudget` holds the nearest token at which parsing can resume, and running the same `Search` again carries on from where it stopped.
 - **What if the budget runs out after some repairs were found?** They're returned, since they work and nothing cheaper does. `is_finished` then says that more budget might improve the list.
+- **Is the budget a hard limit on the tokens that are fed?** No, it limits the search. The last edit is seen through and the repairs are checked whatever that takes, since a hard limit would throw away repairs that were found. `is_canceled` is the hard limit.
 
 ## Rules that must always hold
 1. A suggested repair works. After its last edit the parser accepts the required number of tokens, or finishes the input.

@@ -93,7 +93,7 @@ fn main() -> Result<(), Box<dyn std::error::Error>> {
 | `extra_cost` | 1 | How much more than the cheapest another repair may cost. It's only shown if it gets further than every cheaper one |
 
 - **Ranking.** Cheaper repairs come first, and then those that get further. Positions count from the token that was rejected.
-- **The budget** is how many tokens the search may feed or delete. The edit that uses it up is seen through. Checking the repairs comes on top, and so does finding a place to resume, which feeds at most `required` tokens for each position that it tries. For a limit on time, test a deadline in `is_canceled`.
+- **The budget** is how many tokens the search may feed or delete. The edit that uses it up is seen through, as far as the `lookahead` or the `required` tokens. Checking the repairs comes on top, which replays each of them that far, and so does finding a place to resume, which feeds at most `required` tokens for each position that it tries. So with large options a run can feed far more than its budget. For a limit on time, test a deadline in `is_canceled`.
 - **Canceling.** `is_canceled` is asked at least once for every 64 tokens that are fed, whatever they're fed for, and also while repairs are listed. Once it says yes, the run only releases its copies and returns `Canceled`, and the search isn't finished.
 - **Carrying on.** Until `search.is_finished()`, you can run it again from an equal state, even after a cancellation, and it continues where it stopped. No copy is kept between runs, so a replay or a look ahead that was interrupted starts over. Runs that are all canceled sooner than one of those takes get nowhere.
 - **Errors end a search.** If a callback returns an error or panics, or a limit that you set with `stet::Limits` stops the run, the `Search` is lost. Later calls on it fail with `ErrorKind::HandleClosed` ("the handle was lost"), so start again with `Search::new`. That goes for `is_canceled` too, so stop a run with `Ok(true)` and not with an error. After `InconsistentParser`, every later run fails the same way.
@@ -102,15 +102,23 @@ fn main() -> Result<(), Box<dyn std::error::Error>> {
 - **Speed.** With the sample checker, using up a budget of 100,000 takes about 20 ms, and more if the state is deep. A million tokens with a thousand errors take 0.4 s. `Search::new` copies the rest of the input, so the same file with ten thousand errors takes 3 s.
 
 ## How far you can trust it
-**Checked on every call.** Each repair is replayed on a fresh copy of your state. It's proved that `run` returns a repair only if its steps fit the input, and that copy accepted them and then the required tokens or the end of the input. The same goes for a place to resume.
+**Checked on every call.** It's proved that these checks can't be skipped, but only tested that the search passes them.
+- Each repair is replayed on a fresh copy of your state. `run` returns it only if its steps fit the input, and that copy accepted them and then the required tokens or the end of the input. The same goes for a place to resume.
+- No repair inserts a token whose `insert` is `None`. The run would abort first.
 
-**Proved.**
+**Proved.** The proofs are about one call of `run`, and take your callbacks' answers as they come.
 - A repair's cost is the sum of your costs for its edits, and a costlier repair never comes before a cheaper one. At the same cost, a higher `reach` comes first.
+- A repair's `reach` is where its replay had a token rejected, or finished the input, or else the `lookahead` if that's nearer.
+- There are at most `max_repairs` repairs.
 - When `run` returns an outcome, including `Canceled`, or fails with `InconsistentParser`, each id has been released exactly as often as `copy_state` returned it.
-- Only ids that `copy_state` returned are fed, so your own state isn't.
+- An id is only fed, fingerprinted, copied or released after `copy_state` has returned it, and before it's released. The one exception is that your own state is copied. The proof stops at the releases that clean up after an abort.
+- Every token that's fed while searching counts toward the budget, including those that measure a reach. Once they add up to it, no new move begins. A move is one deletion, or insertions of one cost at one place, with the parsing that follows.
+- Two paths are merged only if they're at the same place, and all 64 bits of the fingerprints that were recorded for them are equal. That the search records the right ones is only tested.
+- After `Canceled` or `OutOfBudget` the search isn't finished, and after `NoRepair` it is.
 
-**Only tested.**
-- The search finds the best repairs, their `reach` is right, merging loses none, and the place to resume is the first that works. These are compared with a model that tries every sequence of steps, on random grammars, up to a cost of 4.
-- The search keeps to its budget, stops when it's canceled, and ends the same way when it's run a little at a time.
-- No more than two copies are alive, and none is used after its release. Each is released exactly once when a callback fails or panics, or a memory limit is reached.
+**Only tested.** A search that never found anything would satisfy the proofs.
+- The search finds the best repairs, merging loses none, `NoRepair` is right, and the place to resume is the first that works. These are compared with a model that tries every sequence of steps, on random grammars: up to a cost of 4 on short inputs, and up to 2 on inputs of up to 400 tokens, with up to 10 required. Examples cover larger costs, counts and distances.
+- Deletions count toward the budget, and a move's insertions stop when it's used up.
+- `is_canceled` is asked once for every 64 tokens, and is obeyed at once. A search ends the same way when it's run a little at a time, or canceled at any step.
+- No more than two copies are alive. Each is released exactly once when a callback fails or panics, or a memory limit is reached, and the search is then lost.
 - The Rust checker. test/hosts.sh builds the library and runs its tests, including the example above.
