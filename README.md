@@ -119,6 +119,6 @@ fn main() -> Result<(), Box<dyn std::error::Error>> {
 **Only tested.** A search that never found anything would satisfy the proofs.
 - The search finds the best repairs, merging loses none, `NoRepair` is right, and the place to resume is the first that works. These are compared with a model that tries every sequence of steps, on random grammars: up to a cost of 4 on short inputs, and up to 2 on inputs of up to 400 tokens, with up to 10 required. Examples cover larger costs, counts and distances.
 - Deletions count toward the budget, and a move's insertions stop when it's used up.
-- `is_canceled` is asked once for every 64 tokens, and is obeyed at once. A search ends the same way when it's run a little at a time, or canceled at any step.
+- `is_canceled` is asked at least once for every 64 tokens, and is obeyed at once. A search ends the same way when it's run a little at a time, or canceled at any step.
 - No more than two copies are alive. Each is released exactly once when a callback fails or panics, or a memory limit is reached, and the search is then lost.
 - The Rust checker. test/hosts.sh builds the library and runs its tests, including the example above.
