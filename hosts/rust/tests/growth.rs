@@ -1,0 +1,70 @@
+//! A run's time and memory are in proportion to the tokens that it feeds.
+use std::time::{Duration, Instant};
+use stet_repair::stet::{BoxError, Limits};
+use stet_repair::{Options, Outcome, Parser, Search, TokenCosts};
+
+/// Wants a number of tokens, of any kinds. A state is how many are still missing.
+struct Countdown {
+    /// The state that's lent has the id 0, and the copies are a stack above it.
+    states: Vec<u64>,
+    has_fingerprints: bool,
+    feeds: usize,
+}
+
+impl Parser for Countdown {
+    fn copy_state(&mut self, id: u64) -> Result<u64, BoxError> {
+        self.states.push(self.states[id as usize]);
+        Ok(self.states.len() as u64 - 1)
+    }
+
+    fn feed(&mut self, id: u64, token: Option<u32>) -> Result<bool, BoxError> {
+        self.feeds += 1;
+        let missing = self.states[id as usize];
+        self.states[id as usize] = missing.saturating_sub(1);
+        Ok(token.is_some() == (missing > 0))
+    }
+
+    fn release(&mut self, _: u64) -> Result<(), BoxError> {
+        self.states.pop();
+        Ok(())
+    }
+
+    fn fingerprint(&self, id: u64) -> Result<Option<u64>, BoxError> {
+        Ok(self.has_fingerprints.then_some(self.states[id as usize]))
+    }
+}
+
+/// The input ends `missing` tokens too soon, so `kinds` to the power of `missing` repairs tie.
+#[derive(Clone, Copy, Debug)]
+struct Ties {
+    kinds: usize,
+    missing: u64,
+    max_repairs: usize,
+    has_fingerprints: bool,
+}
+
+const MOST: usize = 1 << 56;
+const MINUTE: Duration = Duration::from_secs(60);
+
+impl Ties {
+    /// Finds `max_repairs` repairs within these limits, and returns how many tokens that fed.
+    fn find_within(self, bytes: u64, time: Duration) -> usize {
+        let Ties { kinds, missing, max_repairs, has_fingerprints } = self;
+        let options = Options { max_repairs, ..Options::default() };
+        let mut search = Search::new(&[], &vec![TokenCosts::default(); kinds], &options).unwrap();
+        let mut parser = Countdown { states: vec![missing], has_fingerprints, feeds: 0 };
+        let started = Instant::now();
+        let run = || search.run(0, MOST, || Ok(started.elapsed() > time), &mut parser);
+        match Limits::new().memory(bytes).run(run) {
+            Ok(Outcome::Repaired(repairs)) => assert_eq!(repairs.len(), max_repairs),
+            other => panic!("{self:?} in {bytes} bytes and {time:?}: {other:?}"),
+        }
+        parser.feeds
+    }
+}
+
+#[test]
+fn three_long_repairs_with_many_merged_paths_take_little_memory() {
+    let ties = Ties { kinds: 300, missing: 1000, max_repairs: 3, has_fingerprints: true };
+    ties.find_within(100 << 20, MINUTE);
+}
