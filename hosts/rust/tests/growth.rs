@@ -68,3 +68,9 @@ fn three_long_repairs_with_many_merged_paths_take_little_memory() {
     let ties = Ties { kinds: 300, missing: 1000, max_repairs: 3, has_fingerprints: true };
     ties.find_within(100 << 20, MINUTE);
 }
+
+#[test]
+fn half_a_million_ties_without_fingerprints_take_seconds() {
+    let ties = Ties { kinds: 700, missing: 2, max_repairs: 490_000, has_fingerprints: false };
+    ties.find_within(1 << 30, MINUTE / 3);
+}
