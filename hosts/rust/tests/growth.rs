@@ -74,3 +74,21 @@ fn half_a_million_ties_without_fingerprints_take_seconds() {
     let ties = Ties { kinds: 700, missing: 2, max_repairs: 490_000, has_fingerprints: false };
     ties.find_within(1 << 30, MINUTE / 3);
 }
+
+/// Every repair is replayed, so the tokens that are fed also stand for the size of the answer.
+#[test]
+fn whatever_the_shape_each_token_takes_bounded_time_and_memory() {
+    let merged = [(1, 2000), (2, 1000), (30, 300), (300, 100), (5000, 10), (100_000, 1)];
+    let apart = [(1, 2000), (2, 15), (30, 3), (500, 2), (200_000, 1)];
+    for (shapes, has_fingerprints) in [(&merged[..], true), (&apart[..], false)] {
+        for &(kinds, missing) in shapes {
+            let all = usize::saturating_pow(kinds, missing as u32);
+            for wanted in [1, 3, 2_000_000 / missing as usize] {
+                let ties = Ties { kinds, missing, max_repairs: wanted.min(all), has_fingerprints };
+                let feeds = ties.find_within(4 << 30, MINUTE) as u64;
+                let time = Duration::from_micros(2_000_000 + 5 * feeds);
+                ties.find_within(1_000_000 + 400 * feeds, time);
+            }
+        }
+    }
+}
