@@ -106,23 +106,24 @@ pub fn Graph.paths<E>(self, node: NodeId, limit: Size, pace: fn() fails E) -> Li
 
   var paths = List<List<Step>>()
 
-  // Each is a node, and the steps from there to the end, last first.
-  var branches: List<(NodeId, List<Step>)> = [(node, [])]
+  // The steps from `at` to the end, last first. A branch shares the first so many of them.
+  var at = node, ending = List<Step>(), branches = List<(Link, Size)>()
   while paths.size < limit {
-    (start, ending) = branches.pop() else break
-    var at = start, steps = ending
     while @nodes[at].first is some(link) {
       pace()
       if paths.size + 1 < limit {
-        for other in reverse @nodes[at].merged { branches.push((other.from, steps + [other.step])) }
+        for other in reverse @nodes[at].merged { branches.push((other, ending.size)) }
       }
 
-      steps.push(link.step)
+      ending.push(link.step)
       at = link.from
     }
 
-    steps.reverse()
-    paths.push(steps)
+    paths.push(ending.reversed())
+    (branch, shared) = branches.pop() else break
+    ending.truncate(shared)
+    ending.push(branch.step)
+    at = branch.from
   }
 
   paths
