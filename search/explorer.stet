@@ -67,9 +67,11 @@ pub fn Explorer.proposals(self, input: Input, pace: fn() fails Canceled) -> List
   claim if succeeds { result.size <= input.options.max_repairs }
 
   var proposals = List<List<Step>>()
-  for goal in @shortlist.best_first {
-    for path in @graph.paths(goal.node, input.options.max_repairs - proposals.size, pace) {
-      proposals.push(path[..path.size - @graph.place(goal.node).accepted])
+  for tie in @shortlist.best_first {
+    for goal in tie.goals {
+      for path in @graph.paths(goal, input.options.max_repairs - proposals.size, pace) {
+        proposals.push(path[..path.size - @graph.place(goal).accepted])
+      }
     }
   }
 

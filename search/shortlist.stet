@@ -6,7 +6,10 @@ import ./input { Input }
 // A node where a repair is complete. Every path to it has this cost and this reach.
 pub data Goal { node: NodeId, cost: Int, reach: Size }
 
-pub type Shortlist { pub readonly best_first: List<Goal> }
+// The goals that have this cost and this reach.
+pub data Tie { cost: Int, reach: Size, goals: List<NodeId> }
+
+pub type Shortlist { pub readonly best_first: List<Tie> }
 
 pub fn Shortlist.new() -> Shortlist { Shortlist { best_first: [] } }
 
@@ -15,8 +18,13 @@ pub fn Shortlist.offer(edit self, goal: Goal, input: Input) {
   // A costlier repair that gets no further is mostly a cheaper one with needless edits.
   if @best_first.any(kept => kept.cost < goal.cost and kept.reach >= goal.reach) { return }
 
-  rank = @best_first.partition_point(kept => kept.cost < goal.cost or kept.reach >= goal.reach)
-  @best_first.insert(rank, goal)
+  rank = @best_first.partition_point(kept => kept.cost < goal.cost or kept.reach > goal.reach)
+  if edit @best_first.get(rank) is some(tie) and tie.reach == goal.reach {
+    tie.goals.push(goal.node)
+    return
+  }
+
+  @best_first.insert(rank, Tie { cost: goal.cost, reach: goal.reach, goals: [goal.node] })
   @best_first.truncate(input.options.max_repairs)
 }
 
@@ -26,5 +34,6 @@ pub fn Shortlist.has_use_for(self, cost: Int, input: Input) -> Bool {
   if cost - cheapest.cost > input.options.extra_cost { return false }
 
   cheaper = @best_first[..@best_first.partition_point(kept => kept.cost < cost)]
-  cheaper.size < input.options.max_repairs and cheaper.all(kept => kept.reach < input.horizon())
+  cheaper.sum(kept => kept.goals.size) < input.options.max_repairs
+    and cheaper.all(kept => kept.reach < input.horizon())
 }

@@ -11,11 +11,15 @@ fn shortlist_of(goals: [(Int, Size)]) -> Shortlist {
 }
 
 fn kept(goals: [(Int, Size)]) -> List<NodeId> {
-  shortlist_of(goals).best_first.map(goal => goal.node)
+  shortlist_of(goals).best_first.flat_map(tie => tie.goals)
 }
 
 test "the furthest come first, and ties stay in order" {
-  expect kept([(1, 3), (1, 5), (1, 4), (1, 5)]) == [1, 3, 2]
+  expect kept([(1, 3), (1, 5), (1, 4), (1, 5)]) == [1, 3, 2, 0]
+}
+
+test "a goal is dropped once max_repairs other reaches are better" {
+  expect kept([(1, 3), (1, 5), (1, 4), (1, 6), (1, 3)]) == [3, 1, 2]
 }
 
 test "a costlier goal comes later, and only if it gets further" {
