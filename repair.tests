@@ -115,6 +115,16 @@ test "each of many kinds of token is offered, whether or not they lead to the sa
   expect outcome.steps() == List.filled_by(kinds, kind => List.filled(1, Step.insert(u32(kind))))
 }
 
+test "repairs that are merged don't crowd out one that comes between them" {
+  // Any one token will do. The first and the last kind lead to the same state.
+  modes = [false, true, true].map(can_end => Mode { next: [u8(1), u8(2), u8(1)], can_end })
+  fingerprints = each(Fingerprints.absent, :exact)
+  var fake = FakeParser { grammar: :automaton(modes), fingerprints }
+  var search = Search.new([], unit_costs[..3], Options { max_repairs: 2 })
+  outcome = with Parser = edit fake { search.run(origin, ample, () => false) }
+  expect outcome.steps() == [[Step.insert(0)], [Step.insert(1)]]
+}
+
 test "input that has no error needs no steps" {
   expect outcome_at("n", "+n") == :repaired([Repair { steps: [], cost: 0, reach: 3 }])
 }

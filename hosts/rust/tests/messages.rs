@@ -42,6 +42,14 @@ fn a_repair_can_have_edits_on_both_sides_of_a_token() {
 }
 
 #[test]
+fn operators_that_lead_to_the_same_state_do_not_hide_another_repair() {
+    assert_eq!(
+        messages("let x = f(a 1, b * 2;")[0],
+        "1:13: unexpected `1`\n  try: insert `,`\n  try: insert `(`\n  try: insert `+`"
+    );
+}
+
+#[test]
 fn checking_resumes_after_a_stretch_that_is_too_costly_to_repair() {
     let expected = [
         "2:1: unexpected `$`\n  no repair found, so skipping to 3:1",
