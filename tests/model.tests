@@ -175,6 +175,11 @@ fn scores(repairs: [Repair]) -> List<(Int, Size)> { repairs.map(each => (each.co
 // This is enough for every repair up to `max_cost`, even with no merging.
 const ample = 20_000
 
+// The repairs that a search returns, up to the cost that the model looks at.
+fn Case.found(self, fingerprints: Fingerprints) -> List<Repair> {
+  repairs_in(@run([ample], fingerprints)).filter(repair => repair.cost <= @max_cost)
+}
+
 test "the repairs are the model's best, with or without merging" (seed: u64) {
   case = each_case(seed)
   expected = case.expected()
@@ -185,6 +190,11 @@ test "the repairs are the model's best, with or without merging" (seed: u64) {
   expect scores(found) == scores(expected.first_items(case.options.max_repairs))
   expect found.all(repair => expected.has(repair)) and Set.of(found).size == found.size
   expect repairs_in(outcome).size <= case.options.max_repairs
+}
+
+test "merging changes neither the repairs nor their order" (seed: u64) {
+  case = each_case(seed)
+  expect case.found(:exact) == case.found(:absent)
 }
 
 // The model's costs are only 1 and 2.
