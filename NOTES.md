@@ -18,7 +18,7 @@
 - Nothing before the point of failure is edited, and the parser's stack is never unwound. So a place to resume is one that suits the state as it is, and there may be none.
 - A repair's edits are fewer than `required` accepted tokens apart. Anything later belongs to the next error.
 - A replacement is given as an insertion and then a deletion, and never the other way round.
-- Repairs that tie on cost and reach come in the order that they were found, which is the same on every run.
+- Repairs that tie on cost and reach are ordered by the first step where they differ, with or without fingerprints. The costlier step comes first, so an edit comes before an advance. At the same cost a deletion comes first, and then insertions by their kind's number.
 - Any token can be deleted, and every edit costs at least 1. A token whose `insert` is `None` is never inserted.
 - If the required tokens already parse, the first repair has no steps and costs 0.
 - A token whose kind has no costs is refused by `Search::new`.

@@ -68,10 +68,11 @@ pub fn Explorer.proposals(self, input: Input, pace: fn() fails Canceled) -> List
 
   var proposals = List<List<Step>>()
   for tie in @shortlist.best_first {
-    for goal in tie.goals {
-      for path in @graph.paths(goal, input.options.max_repairs - proposals.size, pace) {
-        proposals.push(path[..path.size - @graph.place(goal).accepted])
-      }
+    room = input.options.max_repairs - proposals.size
+    if room == 0 { break }
+    for path in @graph.paths(tie.goals, room, pace) {
+      last_edit = path.find_last_where(step => step is not :advance(_))
+      proposals.push(if last_edit is some(last) { path[..=last] } else { [] })
     }
   }
 

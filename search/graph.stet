@@ -22,6 +22,8 @@ pub fn Place.after(self, step: Step) -> Place {
 
 pub type NodeId = Size
 
+const root: NodeId = 0
+
 data Link { from: NodeId, step: Step }
 
 type Node {
@@ -51,7 +53,8 @@ pub fn Graph.cost(self, node: NodeId) -> Int { @nodes[node].cost }
 
 // Adds the point of failure.
 pub fn Graph.add_root(edit self, fingerprint: u64?) -> NodeId {
-  root = @nodes.size
+  require @nodes.is_empty()
+
   if fingerprint is some(state) { @by_state[(Place {}, state)] = root }
   @nodes.push(Node { place: Place {}, fingerprint: proof_only(fingerprint), cost: 0, first: none })
   root
@@ -96,34 +99,67 @@ pub fn Graph.add_step(
 
 // The steps by which a node was first reached.
 pub fn Graph.first_path<E>(self, node: NodeId, pace: fn() fails E) -> List<Step> {
-  @paths(node, 1, pace).remove(0)
+  var steps = List<Step>(), at = node
+  while @nodes[at].first is some(link) {
+    pace()
+    steps.push(link.step)
+    at = link.from
+  }
+
+  steps.reverse()
+  steps
 }
 
-// Up to `limit` of the cheapest paths to a node, beginning with the first that was found. Merging
-// can make their number exponential, so the rest are never looked at.
-pub fn Graph.paths<E>(self, node: NodeId, limit: Size, pace: fn() fails E) -> List<List<Step>> {
+// A step out of a node, and what that step costs.
+data Turn { step: Step, cost: Int, to: NodeId }
+
+// The costliest step comes first, since a repair of the same total then needs fewer others. At the
+// same cost, a deletion comes before the insertions, and those go by their kind of token.
+fn Turn.order(self) -> (Int, Int) {
+  (-@cost, if @step is :insert(token) { Int(token) } else { -1 })
+}
+
+// For each node on a cheapest path to one of the goals, the turns that keep to such a path.
+fn Graph.turns_toward<E>(self, goals: [NodeId], pace: fn() fails E) -> Map<NodeId, List<Turn>> {
+  var turns = Map<NodeId, List<Turn>>(), pending = copy goals
+  while pending.pop() is some(to) {
+    first = @nodes[to].first else continue
+    for link in [first] + @nodes[to].merged {
+      pace()
+      if not turns.has(link.from) { pending.push(link.from) }
+      turn = Turn { step: link.step, cost: @cost(to) - @cost(link.from), to }
+      turns.get_or_insert(link.from, []).push(turn)
+    }
+  }
+
+  for _, edit choices in turns { choices.sort_by(turn => turn.order()) }
+  turns
+}
+
+// Up to `limit` of the cheapest paths to the goals, none of which may be on the way to another.
+// They're ordered by the first step where they differ, so it doesn't matter which were merged.
+// Merging can make their number exponential, so the rest are never looked at.
+pub fn Graph.paths<E>(self, goals: [NodeId], limit: Size, pace: fn() fails E) -> List<List<Step>> {
+  require not goals.is_empty()
   claim if succeeds { result.size <= limit }
 
-  var paths = List<List<Step>>()
+  turns = @turns_toward(goals, pace)
+  var paths = List<List<Step>>(), steps = List<Step>(), at = root
 
-  // The steps from `at` to the end, last first. A branch shares the first so many of them.
-  var at = node, ending = List<Step>(), branches = List<(Link, Size)>()
+  // Each turn that's yet to be taken, and how many of `steps` come before it.
+  var untaken = List<(Turn, Size)>()
   while paths.size < limit {
-    while @nodes[at].first is some(link) {
-      pace()
-      if paths.size + 1 < limit {
-        for other in reverse @nodes[at].merged { branches.push((other, ending.size)) }
-      }
-
-      ending.push(link.step)
-      at = link.from
+    if turns.get(at) is some(choices) {
+      for turn in reverse choices { untaken.push((turn, steps.size)) }
+    } else {
+      paths.push(steps)
     }
 
-    paths.push(ending.reversed())
-    (branch, shared) = branches.pop() else break
-    ending.truncate(shared)
-    ending.push(branch.step)
-    at = branch.from
+    (turn, shared) = untaken.pop() else break
+    pace()
+    steps.truncate(shared)
+    steps.push(turn.step)
+    at = turn.to
   }
 
   paths

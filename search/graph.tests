@@ -4,48 +4,48 @@ fn step(text: Str) -> Step { steps_of(text)[0] }
 
 test "paths that reach the same state at the same cost are merged, and all are kept" {
   var graph = Graph.new()
-  root = graph.add_root(0)
-  operator = graph.add_step(root, step("i+"), 1, 1) else panic("it's new")
+  start = graph.add_root(0)
+  operator = graph.add_step(start, step("i+"), 1, 1) else panic("it's new")
   number = graph.add_step(operator, step("an"), 1, 0) else panic("it's new")
-  expect graph.add_step(root, step("i*"), 1, 1) is none
+  expect graph.add_step(start, step("i*"), 1, 1) is none
 
   expect graph.place(number) == Place { position: 1, accepted: 1 } and graph.cost(number) == 1
   expect graph.first_path(number, never_cancel) == steps_of("i+ an")
-  expect graph.paths(number, 9, never_cancel) == [steps_of("i+ an"), steps_of("i* an")]
+  expect graph.paths([number], 9, never_cancel) == [steps_of("i+ an"), steps_of("i* an")]
 }
 
 test "a costlier path to a known state is dropped" {
   var graph = Graph.new()
-  root = graph.add_root(0)
-  operator = graph.add_step(root, step("i+"), 1, 1) else panic("it's new")
-  expect graph.add_step(root, step("i*"), 2, 1) is none
+  start = graph.add_root(0)
+  operator = graph.add_step(start, step("i+"), 1, 1) else panic("it's new")
+  expect graph.add_step(start, step("i*"), 2, 1) is none
   expect graph.add_step(operator, step("in"), 2, 0) is none
-  expect graph.paths(operator, 9, never_cancel) == [steps_of("i+")]
-    and graph.paths(root, 9, never_cancel) == [steps_of("")]
+  expect graph.paths([operator], 9, never_cancel) == [steps_of("i+")]
+    and graph.paths([start], 9, never_cancel) == [steps_of("")]
 }
 
 test "the same state at another place isn't merged" {
   var graph = Graph.new()
-  root = graph.add_root(0)
-  expect graph.add_step(root, step("an"), 0, 0) is not none
-  expect graph.add_step(root, step("dn"), 1, 0) is not none
+  start = graph.add_root(0)
+  expect graph.add_step(start, step("an"), 0, 0) is not none
+  expect graph.add_step(start, step("dn"), 1, 0) is not none
 }
 
 test "states whose fingerprints differ in any one bit aren't merged" {
   fingerprint = each(u64(0), u64.max_value())
   other = fingerprint ^ (u64(1) << each(0..64))
   var graph = Graph.new()
-  root = graph.add_root(fingerprint)
-  expect graph.add_step(root, step("i+"), 1, other) is not none
-  expect graph.add_step(root, step("d?"), 1, fingerprint) is not none
-  expect graph.add_step(root, step("d?"), 1, other) is not none
+  start = graph.add_root(fingerprint)
+  expect graph.add_step(start, step("i+"), 1, other) is not none
+  expect graph.add_step(start, step("d?"), 1, fingerprint) is not none
+  expect graph.add_step(start, step("d?"), 1, other) is not none
 }
 
 test "nothing is merged without a fingerprint" {
   var graph = Graph.new()
-  root = graph.add_root(none)
-  expect graph.add_step(root, step("i+"), 1, none) is not none
-  expect graph.add_step(root, step("i*"), 1, none) is not none
+  start = graph.add_root(none)
+  expect graph.add_step(start, step("i+"), 1, none) is not none
+  expect graph.add_step(start, step("i*"), 1, none) is not none
 }
 
 test "a few of 2^100 paths are listed at once" {
@@ -57,6 +57,6 @@ test "a few of 2^100 paths are listed at once" {
     expect graph.add_step(from, step("i*"), cost, u64(cost)) is none
   }
 
-  paths = graph.paths(last, 5, never_cancel)
+  paths = graph.paths([last], 5, never_cancel)
   expect Set.of(paths).size == 5 and paths.all(path => path.size == 100)
 }

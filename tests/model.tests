@@ -146,7 +146,16 @@ fn Case.expected(self) -> List<Repair> {
   all
     .filter(repair => repair.cost <= cheapest + @options.extra_cost)
     .filter(repair => all.all(other => other.cost >= repair.cost or other.reach < repair.reach))
-    .sorted_by(repair => (repair.cost, -repair.reach))
+    .sorted_by(repair => (repair.cost, -repair.reach, repair.steps.map(step => @rank(step))))
+}
+
+// Repairs that tie are in the dictionary order of their steps.
+fn Case.rank(self, step: Step) -> (Int, Int, Int) {
+  match step {
+    :delete(token) => (-Int(@costs[token].delete), 0, 0)
+    :insert(token) => (-Int(@costs[token].insert else panic("it was inserted")), 1, token)
+    :advance(_) => (0, 0, 0)
+  }
 }
 
 fn Case.parser(self, fingerprints: Fingerprints = :exact) -> FakeParser {
@@ -170,8 +179,6 @@ fn repairs_in(outcome: Outcome) -> List<Repair> {
   if outcome is :repaired(repairs) { repairs } else { [] }
 }
 
-fn scores(repairs: [Repair]) -> List<(Int, Size)> { repairs.map(each => (each.cost, each.reach)) }
-
 // This is enough for every repair up to `max_cost`, even with no merging.
 const ample = 20_000
 
@@ -185,10 +192,7 @@ test "the repairs are the model's best, with or without merging" (seed: u64) {
   expected = case.expected()
   outcome = case.run([ample], each(Fingerprints.exact, :absent))
   found = repairs_in(outcome).filter(repair => repair.cost <= case.max_cost)
-
-  // The model doesn't say which of the repairs that tie are shown.
-  expect scores(found) == scores(expected.first_items(case.options.max_repairs))
-  expect found.all(repair => expected.has(repair)) and Set.of(found).size == found.size
+  expect found == expected.first_items(case.options.max_repairs)
   expect repairs_in(outcome).size <= case.options.max_repairs
 }
 
