@@ -93,6 +93,17 @@ test "a costlier repair is shown last, if it gets further" {
   expect outcome_at("n", "?+n+n)", Options { extra_cost: 0 }).steps() == all_of(["d?"])
 }
 
+test "nothing costlier is tried once there are max_repairs, even if they were merged" {
+  // Inserting `+` or `*` leads to one state, and then gets as far as the `?`.
+  var costs = copy unit_costs
+  costs[tokens_of("n")[0]].delete = 5
+  var fake = FakeParser { ..parser_after("n"), fingerprints: each(Fingerprints.absent, :exact) }
+  options = Options { max_repairs: 2, extra_cost: 1000 }
+  var search = Search.new(tokens_of("n+".repeat(50) + "?"), costs, options)
+  outcome = with Parser = edit fake { search.run(origin, 1000, () => false) }
+  expect outcome.steps() == all_of(["i+", "i*"]) and search.is_finished()
+}
+
 test "the caller's costs decide what's cheapest" {
   var costs = copy unit_costs
   costs[tokens_of("n")[0]].delete = 5
