@@ -201,6 +201,29 @@ test "merging changes neither the repairs nor their order" (seed: u64) {
   expect case.found(:exact) == case.found(:absent)
 }
 
+// How many tokens a search feeds, or none if it doesn't finish.
+fn Case.feeds(self, fingerprints: Fingerprints) -> Int? {
+  var fake = @parser(fingerprints), search = Search.new(@tokens, @costs, @options)
+  _ = with Parser = edit fake { search.run(origin, ample, () => false) }
+  if search.is_finished() { fake.feeds } else { none }
+}
+
+test "merging never makes a search feed more" (seed: u64) {
+  case = each_case(seed)
+  apart = case.feeds(:absent) else return
+  expect case.feeds(:exact) is some(merged) and merged <= apart
+}
+
+test "no token is fed for a costlier repair once there's no room for it" (seed: u64) {
+  drawn = each_case(seed)
+  case = Case { ..drawn, options: Options { ..drawn.options, extra_cost: 1000 } }
+  last = case.expected().get(case.options.max_repairs - 1) else return
+  extra_cost = u32(last.cost - case.expected()[0].cost)
+  tight = Case { ..case, options: Options { ..case.options, extra_cost } }
+  fingerprints = each(Fingerprints.exact, :absent)
+  expect case.feeds(fingerprints) == tight.feeds(fingerprints)
+}
+
 // The model's costs are only 1 and 2.
 test "multiplying all the costs changes nothing else" (seed: u64) {
   case = each_case(seed)
