@@ -211,7 +211,7 @@ test "looking for a place to resume can be canceled" with Parser = parser_after(
 }
 
 // Work that's long, though it's all in one move, or comes after the last.
-type LongWork = reach | required_tokens | insertions | ties | place_to_resume
+type LongWork = reach | required_tokens | insertions | ties | full_list | place_to_resume
 
 // A parser, a search that does that work, and a budget for it.
 fn LongWork.prepare(self) -> (FakeParser, Search, Size) {
@@ -222,6 +222,12 @@ fn LongWork.prepare(self) -> (FakeParser, Search, Size) {
     :reach => (parser_after("n"), Search.new(sums, unit_costs, far), 10)
     :required_tokens => (parser_after("n"), Search.new(sums, unit_costs, strict), 10)
     :place_to_resume => (parser_after("n"), Search.new(sums, unit_costs, strict), 0)
+    :full_list => {
+      // There are 27 repairs that stop at the `?`, and no budget for one that gets past it.
+      rest = tokens_of("nnn" + "+n".repeat(20) + "?")
+      options = Options { max_repairs: 20, extra_cost: 1000 }
+      (parser_after("n"), Search.new(rest, unit_costs, options), 2000)
+    }
     :insertions => {
       // Only the last of 300 kinds of token is accepted.
       next = List.filled_by(300, kind => if kind == 299 { some(u8(1)) } else { none })

@@ -17,6 +17,9 @@ type Action =
   | delete(NodeId)
   // Tries the insertions that cost the same as the one at this index, from there on.
   | insert(NodeId, Size)
+  // Ends the search if the cheaper repairs leave no room for more. A goal can stand for many of
+  // them, and gains paths until the moves of its cost are all made, so they're only counted then.
+  | stop_if_full
 
 // Work that's waiting. The paths that it makes will have this cost.
 data Move { cost: Int, action: Action }
@@ -24,6 +27,7 @@ data Move { cost: Int, action: Action }
 // Ties are broken the same way however the queue got there, so the results are repeatable.
 fn Move.order(self) -> (Int, Int) {
   match @action {
+    :stop_if_full => (@cost, -2)
     // What was interrupted comes first, as it would have without the interruption.
     :start | :advance(_) => (@cost, -1)
     :delete(node) => (@cost, 2 * node)
@@ -115,10 +119,7 @@ fn Explorer.act(
   claim if succeeds { Parser.feed.calls.size <= @work - old @work }
 
   if move.action is :advance(node) | :delete(node) | :insert(node, _) {
-    @rebuild(node, scratch, pace) catch Canceled(e) {
-      @moves.push(move, comes_before)
-      fail e
-    }
+    @rebuild(node, scratch, pace) catch Canceled(e) { @put_back(move, e) }
   }
 
   match move.action {
@@ -131,6 +132,10 @@ fn Explorer.act(
     }
     :insert(node, first) =>
       @try_insertions(node, first, move.cost, scratch, input, work_limit, pace)
+    :stop_if_full => {
+      proposals = @proposals(input, pace) catch e { @put_back(move, e) }
+      if proposals.size == input.options.max_repairs { @moves.clear() }
+    }
   }
 }
 
@@ -245,7 +250,7 @@ fn Explorer.advance_from(
     if not is_accepted { return }
 
     token = next else {
-      @shortlist.offer(Goal { node, cost, reach: input.horizon() }, input)
+      @offer(Goal { node, cost, reach: input.horizon() }, input)
       return
     }
 
@@ -255,12 +260,24 @@ fn Explorer.advance_from(
   position = min(@graph.place(node).position, input.horizon())
   reach = scratch.parse(input.tokens, position, input.horizon(), pace) catch e { @stop_at(node, e) }
   @work += min(reach + 1, input.horizon()) - position
-  @shortlist.offer(Goal { node, cost, reach }, input)
+  @offer(Goal { node, cost, reach }, input)
+}
+
+fn Explorer.offer(edit self, goal: Goal, input: Input) {
+  costliest = @shortlist.highest_cost()
+  @shortlist.offer(goal, input)
+  if @shortlist.highest_cost() != costliest {
+    @moves.push(Move { cost: goal.cost + 1, action: :stop_if_full }, comes_before)
+  }
 }
 
 // Leaves the advances from this node for the next run.
 fn Explorer.stop_at(edit self, node: NodeId, canceled: Canceled) -> never {
-  @moves.push(Move { cost: @graph.cost(node), action: :advance(node) }, comes_before)
+  @put_back(Move { cost: @graph.cost(node), action: :advance(node) }, canceled)
+}
+
+fn Explorer.put_back(edit self, move: Move, canceled: Canceled) -> never {
+  @moves.push(move, comes_before)
   fail canceled
 }
 

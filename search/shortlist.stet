@@ -28,12 +28,12 @@ pub fn Shortlist.offer(edit self, goal: Goal, input: Input) {
   @best_first.truncate(input.options.max_repairs)
 }
 
-// Whether a goal that's yet to be offered could be kept, if it had this cost.
+pub fn Shortlist.highest_cost(self) -> Int? { @best_first.last()?.cost }
+
+// Whether a goal that's yet to be offered could be worth showing, if it had this cost.
 pub fn Shortlist.has_use_for(self, cost: Int, input: Input) -> Bool {
   cheapest = @best_first.first() else return true
   if cost - cheapest.cost > input.options.extra_cost { return false }
 
-  cheaper = @best_first[..@best_first.partition_point(kept => kept.cost < cost)]
-  cheaper.sum(kept => kept.goals.size) < input.options.max_repairs
-    and cheaper.all(kept => kept.reach < input.horizon())
+  not @best_first.any(kept => kept.cost < cost and kept.reach >= input.horizon())
 }

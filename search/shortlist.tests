@@ -32,10 +32,9 @@ test "any cost is of use until there's a goal, and then only the extra cost more
   expect not shortlist_of([(1, 4)]).has_use_for(4, sample)
 }
 
-test "only ties are of use once the list is full, or a goal reaches the horizon" {
-  for shortlist in [shortlist_of([(1, 4), (1, 4), (1, 4)]), shortlist_of([(1, 8)])] {
-    expect shortlist.has_use_for(1, sample) and not shortlist.has_use_for(2, sample)
-  }
+test "only ties are of use once a goal reaches the horizon" {
+  shortlist = shortlist_of([(1, 8)])
+  expect shortlist.has_use_for(1, sample) and not shortlist.has_use_for(2, sample)
 }
 
 test "a goal that's one token short of the horizon can still be beaten" {
