@@ -92,14 +92,17 @@ fn main() -> Result<(), Box<dyn std::error::Error>> {
 | `max_repairs` | 3 | The most repairs to return |
 | `extra_cost` | 1 | How much more than the cheapest another repair may cost. It's only shown if it gets further than every cheaper one |
 
+For no limit, set a count or the budget to `1 << 56`. Anything larger, such as `usize::MAX`, is refused.
+
 - **Ranking.** Cheaper repairs come first, and then those that get further. Positions count from the token that was rejected.
 - **The budget** is how many tokens the search may feed or delete. The edit that uses it up is seen through, as far as the `lookahead` or the `required` tokens. Checking the repairs comes on top, which replays each of them that far, and so does finding a place to resume, which feeds at most `required` tokens for each position that it tries. So with large options a run can feed far more than its budget. For a limit on time, test a deadline in `is_canceled`.
 - **Canceling.** `is_canceled` is asked at least once for every 64 tokens that are fed, whatever they're fed for, and also while repairs are listed. Once it says yes, the run only releases its copies and returns `Canceled`, and the search isn't finished.
-- **Carrying on.** Until `search.is_finished()`, you can run it again from an equal state, even after a cancellation, and it continues where it stopped. No copy is kept between runs, so a replay or a look ahead that was interrupted starts over. Runs that are all canceled sooner than one of those takes get nowhere.
+- **Carrying on.** Until `search.is_finished()`, you can run it again from an equal state, even after a cancellation, and it continues where it stopped. No copy is kept between runs, so a replay or a look ahead that was interrupted starts over. Every run also checks all of its repairs again, which is about 750 tokens with the default options. Runs that are all canceled sooner than that takes may never finish, so to work a little at a time, use a small budget.
 - **Errors end a search.** If a callback returns an error or panics, or a limit that you set with `stet::Limits` stops the run, the `Search` is lost. Later calls on it fail with `ErrorKind::HandleClosed` ("the handle was lost"), so start again with `Search::new`. That goes for `is_canceled` too, so stop a run with `Ok(true)` and not with an error. After `InconsistentParser`, every later run fails the same way.
 - **Copies.** At most two are alive at once, and none after `run` ends, even if a callback returns an error or panics.
+- **Don't build with `--cancelable`.** That adds `time` and `stop_when` to `stet::Limits`, and a run that they stop can leave one copy unreleased. Test your deadline or your flag in `is_canceled`, which never does.
 - **Fingerprints.** If two different states have the same one, repairs may be missed, or the run may fail with `InconsistentParser`. You won't be given one that doesn't work.
-- **Speed.** With the sample checker, using up a budget of 100,000 takes about 20 ms, and more if the state is deep. A million tokens with a thousand errors take 0.4 s. `Search::new` copies the rest of the input, so the same file with ten thousand errors takes 3 s.
+- **Speed.** With the sample checker, using up a budget of 100,000 takes about 20 ms, and more if the state is deep. A million tokens with a thousand errors take 0.4 s. `Search::new` copies the rest of the input, so the same file with ten thousand errors takes 3 s. Each run goes over all the ties that were found so far, so a thousand short runs over half a million unmerged ties take 13 s.
 
 ## How far you can trust it
 **Checked on every call.** It's proved that these checks can't be skipped, but only tested that the search passes them.
@@ -113,11 +116,12 @@ fn main() -> Result<(), Box<dyn std::error::Error>> {
 - When `run` returns an outcome, including `Canceled`, or fails with `InconsistentParser`, each id has been released exactly as often as `copy_state` returned it.
 - An id is only fed, fingerprinted, copied or released after `copy_state` has returned it, and before it's released. The one exception is that your own state is copied. The proof stops at the releases that clean up after an abort.
 - Every token that's fed while searching counts toward the budget, including those that measure a reach. Once they add up to it, no new move begins. A move is one deletion, or insertions of one cost at one place, with the parsing that follows.
-- Two paths are merged only if they're at the same place, and all 64 bits of the fingerprints that were recorded for them are equal. That the search records the right ones is only tested.
+- Two paths are merged only if they're at the same place, and all 64 bits of the fingerprints that were recorded for them are equal. That the search records the right places and fingerprints is only tested.
 - After `Canceled` or `OutOfBudget` the search isn't finished, and after `NoRepair` it is.
 
 **Only tested.** A search that never found anything would satisfy the proofs.
-- The search finds the best repairs, merging loses none, `NoRepair` is right, and the place to resume is the first that works. These are compared with a model that tries every sequence of steps, on random grammars: up to a cost of 4 on short inputs, and up to 2 on inputs of up to 400 tokens, with up to 10 required. Examples cover larger costs, counts and distances.
+- The search finds the best repairs, in the same order with or without merging, `NoRepair` is right, and the place to resume is the first that works. These are compared with a model that tries every sequence of steps, on random grammars: up to a cost of 4 on short inputs, and up to 2 on inputs of up to 400 tokens, with up to 10 required. Examples cover larger costs, counts and distances.
+- Merging never makes a whole search feed more, and nothing costlier is tried once there are `max_repairs`. Time and memory stay in proportion to the tokens that are fed, with up to 250,000 repairs.
 - Deletions count toward the budget, and a move's insertions stop when it's used up.
 - `is_canceled` is asked at least once for every 64 tokens, and is obeyed at once. A search ends the same way when it's run a little at a time, or canceled at any step.
 - No more than two copies are alive. Each is released exactly once when a callback fails or panics, or a memory limit is reached, and the search is then lost.
