@@ -75,8 +75,8 @@ pub fn Explorer.proposals(self, input: Input, pace: fn() fails Canceled) -> List
     room = input.options.max_repairs - proposals.size
     if room == 0 { break }
     for path in @graph.paths(tie.goals, room, pace) {
-      last_edit = path.find_last_where(step => step is not :advance(_))
-      proposals.push(if last_edit is some(last) { path[..=last] } else { [] })
+      last_edit = path.steps.find_last_where(step => step is not :advance(_))
+      proposals.push(if last_edit is some(last) { path.steps[..=last] } else { [] })
     }
   }
 
@@ -123,7 +123,7 @@ fn Explorer.act(
   }
 
   match move.action {
-    :start => @advance_from(@graph.add_root(scratch.fingerprint()), scratch, input, pace)
+    :start => @advance_from(@graph.add_root(0, scratch.fingerprint()), scratch, input, pace)
     :advance(node) => @advance_from(node, scratch, input, pace)
     :delete(node) => {
       step = Step.delete(input.tokens[@graph.place(node).position])
@@ -144,8 +144,8 @@ fn Explorer.rebuild(edit self, node: NodeId, scratch: Scratch, pace: fn() fails 
   claim if succeeds { Parser.feed.calls.size <= @work - old @work }
 
   path = @graph.first_path(node, pace)
-  @work += path.size
-  if not scratch.follow(path, pace) { fail InconsistentParser {} }
+  @work += path.steps.size
+  if not scratch.follow(path.steps, pace) { fail InconsistentParser {} }
 }
 
 fn Explorer.try_insertions(

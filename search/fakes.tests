@@ -2,7 +2,7 @@
 
 import ./input { Input, Options }
 import ./parser { Parser, StateId }
-import ./steps { Step, Token, TokenCosts }
+import ./steps { Path, Step, Token, TokenCosts }
 
 // Tests write their tokens as these characters. `n` is a number, and `?` is never valid.
 const alphabet = "n+*()?"
@@ -24,6 +24,8 @@ pub fn steps_of(text: Str) -> List<Step> {
     }
   })
 }
+
+pub fn path_of(text: Str, start: Size = 0) -> Path { Path { start, steps: steps_of(text) } }
 
 pub data State { mode: u8 = 0, depth: Size = 0 }
 

@@ -1,7 +1,7 @@
 // The places that the search has reached, and the cheapest ways to each. It holds no parser
 // states, since any of them can be rebuilt by replaying a path.
 
-import ./steps { Step }
+import ./steps { Path, Step }
 
 // Where a path has got to, apart from the parser's state.
 pub data Place {
@@ -22,15 +22,13 @@ pub fn Place.after(self, step: Step) -> Place {
 
 pub type NodeId = Size
 
-const root: NodeId = 0
-
 data Link { from: NodeId, step: Step }
 
 type Node {
   place: Place,
   fingerprint: ProofOnly<u64?>,
   cost: Int,
-  // How the node was first reached. Only the root has none.
+  // How the node was first reached. Only a root has none.
   first: Link?,
   // The other ways to reach it at the same cost.
   merged: List<Link> = [],
@@ -51,12 +49,12 @@ pub fn Graph.new() -> Graph { Graph { nodes: [], by_state: Map() } }
 pub fn Graph.place(self, node: NodeId) -> Place { @nodes[node].place }
 pub fn Graph.cost(self, node: NodeId) -> Int { @nodes[node].cost }
 
-// Adds the point of failure.
-pub fn Graph.add_root(edit self, fingerprint: u64?) -> NodeId {
-  require @nodes.is_empty()
-
-  if fingerprint is some(state) { @by_state[(Place {}, state)] = root }
-  @nodes.push(Node { place: Place {}, fingerprint: proof_only(fingerprint), cost: 0, first: none })
+// Adds a position where paths can start. Roots have to be added before any steps.
+pub fn Graph.add_root(edit self, position: Size, fingerprint: u64?) -> NodeId {
+  root = @nodes.size
+  place = Place { position }
+  if fingerprint is some(state) { @by_state[(place, state)] = root }
+  @nodes.push(Node { place, fingerprint: proof_only(fingerprint), cost: 0, first: none })
   root
 }
 
@@ -97,8 +95,8 @@ pub fn Graph.add_step(
   added
 }
 
-// The steps by which a node was first reached.
-pub fn Graph.first_path<E>(self, node: NodeId, pace: fn() fails E) -> List<Step> {
+// The path by which a node was first reached.
+pub fn Graph.first_path<E>(self, node: NodeId, pace: fn() fails E) -> Path {
   var steps = List<Step>(), at = node
   while @nodes[at].first is some(link) {
     pace()
@@ -107,7 +105,7 @@ pub fn Graph.first_path<E>(self, node: NodeId, pace: fn() fails E) -> List<Step>
   }
 
   steps.reverse()
-  steps
+  Path { start: @place(at).position, steps }
 }
 
 // A step out of a node, and what that step costs.
@@ -119,11 +117,17 @@ fn Turn.order(self) -> (Int, Int) {
   (-@cost, if @step is :insert(token) { Int(token) } else { -1 })
 }
 
-// For each node on a cheapest path to one of the goals, the turns that keep to such a path.
-fn Graph.turns_toward<E>(self, goals: [NodeId], pace: fn() fails E) -> Map<NodeId, List<Turn>> {
-  var turns = Map<NodeId, List<Turn>>(), pending = copy goals
+// The cheapest paths to some goals: where they start, and each node's turns that keep to them.
+data Routes { roots: List<NodeId>, turns: Map<NodeId, List<Turn>> }
+
+fn Graph.routes_to<E>(self, goals: [NodeId], pace: fn() fails E) -> Routes {
+  var roots = List<NodeId>(), turns = Map<NodeId, List<Turn>>(), pending = copy goals
   while pending.pop() is some(to) {
-    first = @nodes[to].first else continue
+    first = @nodes[to].first else {
+      roots.push(to)
+      continue
+    }
+
     for link in [first] + @nodes[to].merged {
       pace()
       if not turns.has(link.from) { pending.push(link.from) }
@@ -132,34 +136,39 @@ fn Graph.turns_toward<E>(self, goals: [NodeId], pace: fn() fails E) -> Map<NodeI
     }
   }
 
+  roots.sort_by(root => -@place(root).position)
   for _, edit choices in turns { choices.sort_by(turn => turn.order()) }
-  turns
+  Routes { roots, turns }
 }
 
 // Up to `limit` of the cheapest paths to the goals, none of which may be on the way to another.
-// They're ordered by the first step where they differ, so it doesn't matter which were merged.
-// Merging can make their number exponential, so the rest are never looked at.
-pub fn Graph.paths<E>(self, goals: [NodeId], limit: Size, pace: fn() fails E) -> List<List<Step>> {
+// Those that start later come first, and then they're ordered by the first step where they differ,
+// so it doesn't matter which were merged. Merging can make their number exponential, so the rest
+// are never looked at.
+pub fn Graph.paths<E>(self, goals: [NodeId], limit: Size, pace: fn() fails E) -> List<Path> {
   require not goals.is_empty()
   claim if succeeds { result.size <= limit }
 
-  turns = @turns_toward(goals, pace)
-  var paths = List<List<Step>>(), steps = List<Step>(), at = root
+  routes = @routes_to(goals, pace)
+  var paths = List<Path>()
+  for root in routes.roots {
+    var steps = List<Step>(), at = root
 
-  // Each turn that's yet to be taken, and how many of `steps` come before it.
-  var untaken = List<(Turn, Size)>()
-  while paths.size < limit {
-    if turns.get(at) is some(choices) {
-      for turn in reverse choices { untaken.push((turn, steps.size)) }
-    } else {
-      paths.push(steps)
+    // Each turn that's yet to be taken, and how many of `steps` come before it.
+    var untaken = List<(Turn, Size)>()
+    while paths.size < limit {
+      if routes.turns.get(at) is some(choices) {
+        for turn in reverse choices { untaken.push((turn, steps.size)) }
+      } else {
+        paths.push(Path { start: @place(root).position, steps })
+      }
+
+      (turn, shared) = untaken.pop() else break
+      pace()
+      steps.truncate(shared)
+      steps.push(turn.step)
+      at = turn.to
     }
-
-    (turn, shared) = untaken.pop() else break
-    pace()
-    steps.truncate(shared)
-    steps.push(turn.step)
-    at = turn.to
   }
 
   paths

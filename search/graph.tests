@@ -1,32 +1,32 @@
-import ./fakes { never_cancel, steps_of }
+import ./fakes { never_cancel, path_of, steps_of }
 
 fn step(text: Str) -> Step { steps_of(text)[0] }
 
 test "paths that reach the same state at the same cost are merged, and all are kept" {
   var graph = Graph.new()
-  start = graph.add_root(0)
+  start = graph.add_root(0, 0)
   operator = graph.add_step(start, step("i+"), 1, 1) else panic("it's new")
   number = graph.add_step(operator, step("an"), 1, 0) else panic("it's new")
   expect graph.add_step(start, step("i*"), 1, 1) is none
 
   expect graph.place(number) == Place { position: 1, accepted: 1 } and graph.cost(number) == 1
-  expect graph.first_path(number, never_cancel) == steps_of("i+ an")
-  expect graph.paths([number], 9, never_cancel) == [steps_of("i+ an"), steps_of("i* an")]
+  expect graph.first_path(number, never_cancel) == path_of("i+ an")
+  expect graph.paths([number], 9, never_cancel) == [path_of("i+ an"), path_of("i* an")]
 }
 
 test "a costlier path to a known state is dropped" {
   var graph = Graph.new()
-  start = graph.add_root(0)
+  start = graph.add_root(0, 0)
   operator = graph.add_step(start, step("i+"), 1, 1) else panic("it's new")
   expect graph.add_step(start, step("i*"), 2, 1) is none
   expect graph.add_step(operator, step("in"), 2, 0) is none
-  expect graph.paths([operator], 9, never_cancel) == [steps_of("i+")]
-    and graph.paths([start], 9, never_cancel) == [steps_of("")]
+  expect graph.paths([operator], 9, never_cancel) == [path_of("i+")]
+    and graph.paths([start], 9, never_cancel) == [path_of("")]
 }
 
 test "the same state at another place isn't merged" {
   var graph = Graph.new()
-  start = graph.add_root(0)
+  start = graph.add_root(0, 0)
   expect graph.add_step(start, step("an"), 0, 0) is not none
   expect graph.add_step(start, step("dn"), 1, 0) is not none
 }
@@ -35,7 +35,7 @@ test "states whose fingerprints differ in any one bit aren't merged" {
   fingerprint = each(u64(0), u64.max_value())
   other = fingerprint ^ (u64(1) << each(0..64))
   var graph = Graph.new()
-  start = graph.add_root(fingerprint)
+  start = graph.add_root(0, fingerprint)
   expect graph.add_step(start, step("i+"), 1, other) is not none
   expect graph.add_step(start, step("d?"), 1, fingerprint) is not none
   expect graph.add_step(start, step("d?"), 1, other) is not none
@@ -43,14 +43,14 @@ test "states whose fingerprints differ in any one bit aren't merged" {
 
 test "nothing is merged without a fingerprint" {
   var graph = Graph.new()
-  start = graph.add_root(none)
+  start = graph.add_root(0, none)
   expect graph.add_step(start, step("i+"), 1, none) is not none
   expect graph.add_step(start, step("i*"), 1, none) is not none
 }
 
 test "a few of 2^100 paths are listed at once" {
   var graph = Graph.new()
-  var last = graph.add_root(0)
+  var last = graph.add_root(0, 0)
   for cost in 1..=100 {
     from = last
     last = graph.add_step(from, step("i+"), cost, u64(cost)) else panic("it's new")
@@ -58,5 +58,21 @@ test "a few of 2^100 paths are listed at once" {
   }
 
   paths = graph.paths([last], 5, never_cancel)
-  expect Set.of(paths).size == 5 and paths.all(path => path.size == 100)
+  expect Set.of(paths).size == 5 and paths.all(path => path.steps.size == 100)
+}
+
+test "paths from different roots are merged, and the one that starts later is listed first" {
+  var graph = Graph.new()
+  early = graph.add_root(4, 0)
+  late = graph.add_root(5, 1)
+  deleted = graph.add_step(early, step("dn"), 1, 0) else panic("it's new")
+  advanced = graph.add_step(deleted, step("an"), 1, 1) else panic("it's new")
+  goal = graph.add_step(advanced, step("i+"), 2, 0) else panic("it's new")
+  inserted = graph.add_step(late, step("i*"), 1, 2) else panic("it's new")
+  kept = graph.add_step(inserted, step("an"), 1, 3) else panic("it's new")
+  expect graph.add_step(kept, step("i+"), 2, 0) is none
+
+  expect graph.first_path(goal, never_cancel) == path_of("dn an i+", 4)
+  expect graph.paths([goal], 9, never_cancel) == [path_of("i* an i+", 5), path_of("dn an i+", 4)]
+  expect graph.paths([goal], 1, never_cancel) == [path_of("i* an i+", 5)]
 }

@@ -13,7 +13,7 @@ pub data TokenCosts {
   delete: Cost = 1,
 }
 
-// One step of a repair. The first step is taken at the token where parsing failed.
+// One step of a repair.
 pub type Step =
   // Give the parser this token, which isn't in the input.
   | insert(Token)
@@ -21,6 +21,9 @@ pub type Step =
   | delete(Token)
   // Give the parser the next token of the input, which is this one.
   | advance(Token)
+
+// Steps that begin at the position `start`. The input before that is parsed as it is.
+pub data Path { start: Size = 0, steps: List<Step> }
 
 // The token that the step gives to the parser.
 pub fn Step.fed(self) -> Token? {
