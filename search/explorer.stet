@@ -6,7 +6,7 @@ import ./graph { Graph, NodeId }
 import ./input { Input }
 import ./parser { Parser, Scratch, accepted_tokens, StateId, copies_are_released, is_live }
 import ./shortlist { Goal, Shortlist }
-import ./steps { Step, Token }
+import ./steps { Path, Step, Token }
 import ./vetting { InconsistentParser }
 import ./watch { Canceled }
 
@@ -66,17 +66,18 @@ pub fn Explorer.is_finished(self, input: Input) -> Bool {
   not @shortlist.has_use_for(next.cost, input)
 }
 
-// The steps of the best repairs so far, each up to its last edit.
-pub fn Explorer.proposals(self, input: Input, pace: fn() fails Canceled) -> List<List<Step>> {
+// The paths of the best repairs so far, each up to its last edit.
+pub fn Explorer.proposals(self, input: Input, pace: fn() fails Canceled) -> List<Path> {
   claim if succeeds { result.size <= input.options.max_repairs }
 
-  var proposals = List<List<Step>>()
+  var proposals = List<Path>()
   for tie in @shortlist.best_first {
     room = input.options.max_repairs - proposals.size
     if room == 0 { break }
     for path in @graph.paths(tie.goals, room, pace) {
       last_edit = path.steps.find_last_where(step => step is not :advance(_))
-      proposals.push(if last_edit is some(last) { path.steps[..=last] } else { [] })
+      size = if last_edit is some(last) { last + 1 } else { 0 }
+      proposals.push(Path { start: path.start, steps: path.steps[..size] })
     }
   }
 

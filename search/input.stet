@@ -16,14 +16,24 @@ pub data Options {
   extra_cost: u32 = 1,
 }
 
-// Positions are indexes into `tokens`, which begins at the point of failure.
-pub data Input { tokens: List<Token>, costs: List<TokenCosts>, options: Options }
+// Positions are indexes into `tokens`.
+pub data Input {
+  tokens: List<Token>,
+  // The point of failure, which is the position of the token that the parser rejected. The tokens
+  // before it are the earlier ones.
+  failure: Size = 0,
+  costs: List<TokenCosts>,
+  options: Options,
+} where failure <= tokens.size
 
 // The position after the end of the input, where a parser is when it has finished.
 pub fn Input.finish(self) -> Size { @tokens.size + 1 }
 
-// The position that a parser has to get to, if the last edit left it at `position`.
-pub fn Input.target(self, position: Size) -> Size { min(position + @options.required, @finish()) }
+// The position that a parser has to get to, if the last edit left it at `position`. Earlier tokens
+// don't count among the required ones.
+pub fn Input.target(self, position: Size) -> Size {
+  min(max(position, @failure) + @options.required, @finish())
+}
 
-// Repairs that get this far are all equally good.
-pub fn Input.horizon(self) -> Size { min(@options.lookahead, @finish()) }
+// Repairs that get to this position are all equally good.
+pub fn Input.horizon(self) -> Size { min(@failure + @options.lookahead, @finish()) }

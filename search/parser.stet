@@ -1,6 +1,6 @@
 // The caller's parser, and the copies of its states that the search works on.
 
-import ./steps { Step, Token }
+import ./steps { Path, Step, Token }
 
 // The caller's name for one of its parser states, such as an index into a table of them.
 pub type StateId = u64
@@ -110,6 +110,20 @@ pub fn Scratch.follow<E>(self, steps: [Step], pace: fn() fails E) -> Bool {
   }
 
   true
+}
+
+// Feeds the input up to the path's start, and then takes its steps. Returns false if the parser
+// rejects any of that.
+pub fn Scratch.replay<E>(self, tokens: [Token], path: Path, pace: fn() fails E) -> Bool {
+  require path.start <= tokens.size
+  claim if succeeds and result {
+    accepted_tokens() == tokens_between(tokens, 0, path.start) + tokens_given(path.steps)
+  }
+
+  claim if succeeds { result == not (Parser.feed returned false) }
+  claim if succeeds { Parser.feed.calls.size <= path.start + path.steps.size }
+
+  @parse(tokens, 0, path.start, pace) == path.start and @follow(path.steps, pace)
 }
 
 // Feeds the input from position `start` up to `limit`, and returns the position of the token that

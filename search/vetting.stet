@@ -7,12 +7,14 @@ import ./parser {
   Parser, Scratch, StateId, accepted_tokens, copies_are_released, is_live, tokens_between,
   tokens_given, was_rejected,
 }
-import ./steps { Step, Token, TokenCosts }
+import ./steps { Path, Step, Token, TokenCosts }
 import ./watch { Canceled }
 
 // A way to get past a syntax error.
 pub data Repair {
-  // What to do from the point of failure, up to the last edit.
+  // How many tokens before the rejected one it starts.
+  back: Size = 0,
+  // What to do from there, up to the last edit.
   steps: List<Step>,
   // The total cost of the insertions and deletions.
   cost: Int,
@@ -65,14 +67,16 @@ spec fn tokens_used(steps: [Step]) -> [Token] {
   })
 }
 
-// What the parser has to accept from `start` on: the required number of tokens, or else all that
-// are left and then the end of the input.
+// What the parser has to accept from `start` on: any tokens that are left before the rejected one,
+// and then the required number, or else all that are left and then the end of the input.
 spec fn required_tokens(input: Input, start: Int) -> [Token?] {
-  tokens_between(input.tokens, start, min(start + input.options.required, input.tokens.size + 1))
+  counted_from = if start < input.failure { input.failure } else { start }
+  stop = min(counted_from + input.options.required, input.tokens.size + 1)
+  tokens_between(input.tokens, start, stop)
 }
 
-// Replays the steps on a new copy of `origin`, and returns none unless they repair the error.
-pub fn vet(origin: StateId, input: Input, steps: [Step], pace: fn() fails Canceled) -> Repair? {
+// Replays the path on a new copy of `origin`, and returns none unless it repairs the error.
+pub fn vet(origin: StateId, input: Input, path: Path, pace: fn() fails Canceled) -> Repair? {
   // One copy of `origin` is fed, up to its first rejection.
   claim Parser.copy_state.calls.size <= 1
   claim before Parser.feed(id, _) {
@@ -81,40 +85,45 @@ pub fn vet(origin: StateId, input: Input, steps: [Step], pace: fn() fails Cancel
 
   claim before Parser.feed(id, _) { is_live(id) }
 
-  // It accepted the steps of a repair, and then the required tokens.
-  spec used = tokens_used(steps)
-  claim if succeeds and result is not none {
-    used.is_prefix_of(input.tokens)
-      and (tokens_given(steps) + required_tokens(input, used.size)).is_prefix_of(accepted_tokens())
+  // It accepted the earlier tokens before a repair, its steps, and then the required tokens.
+  spec used = tokens_used(path.steps)
+  spec given = tokens_between(input.tokens, 0, path.start) + tokens_given(path.steps)
+  spec after = path.start + used.size
+  claim if succeeds and result is some(repair) {
+    path.start == input.failure - repair.back
+      and used.is_prefix_of(input.tokens[path.start..])
+      and (given + required_tokens(input, after)).is_prefix_of(accepted_tokens())
   }
 
   // The reach is where that copy stopped accepting the input, or the lookahead if that's nearer.
   claim if succeeds and result is some(repair) {
-    parsed_to = used.size + accepted_tokens().size - tokens_given(steps).size
-    accepted_tokens() == tokens_given(steps) + tokens_between(input.tokens, used.size, parsed_to)
-      and repair.reach == min(parsed_to, input.options.lookahead)
-      and (parsed_to >= input.options.lookahead
+    parsed_to = after + accepted_tokens().size - given.size
+    accepted_tokens() == given + tokens_between(input.tokens, after, parsed_to)
+      and repair.reach == min(parsed_to - input.failure, input.options.lookahead)
+      and (parsed_to - input.failure >= input.options.lookahead
         or parsed_to == input.tokens.size + 1
         or was_rejected(input.tokens, parsed_to))
   }
 
   claim copies_are_released()
   claim if succeeds and result is some(repair) {
-    repair.steps == steps
-      and are_permitted(steps, input.costs)
-      and repair.cost == price(steps, input.costs)
+    repair.steps == path.steps
+      and are_permitted(path.steps, input.costs)
+      and repair.cost == price(path.steps, input.costs)
   }
 
-  consumed = steps.filter_map(step => step.consumed())
-  if input.tokens.first_items(consumed.size) != consumed { return none }
+  back = try Size.of(input.failure - path.start)
+  consumed = path.steps.filter_map(step => step.consumed())
+  if input.tokens[path.start..].first_items(consumed.size) != consumed { return none }
 
-  start = consumed.size
-  target = input.target(start)
+  next = path.start + consumed.size
+  target = input.target(next)
 
   scratch = Scratch.of(origin)
   stop = {
     limit = max(target, input.horizon())
-    if scratch.follow(steps, pace) { scratch.parse(input.tokens, start, limit, pace) } else { 0 }
+    is_accepted = scratch.replay(input.tokens, path, pace)
+    if is_accepted { scratch.parse(input.tokens, next, limit, pace) } else { 0 }
   } catch e {
     scratch.release()
     fail e
@@ -123,8 +132,8 @@ pub fn vet(origin: StateId, input: Input, steps: [Step], pace: fn() fails Cancel
   scratch.release()
 
   if stop < target { return none }
-  cost = steps.sum(step => step.cost(input.costs))
-  Repair { steps, cost, reach: min(stop, input.horizon()) }
+  cost = path.steps.sum(step => step.cost(input.costs))
+  Repair { back, steps: path.steps, cost, reach: min(stop, input.horizon()) - input.failure }
 }
 
 // `vet` has returned this repair.
@@ -138,7 +147,7 @@ pub spec fn was_vetted(repair: Repair, origin: StateId, input: Input) -> Bool {
 pub fn vet_and_rank(
   origin: StateId,
   input: Input,
-  proposals: [List<Step>],
+  proposals: [Path],
   pace: fn() fails Canceled,
 ) -> List<Repair> {
   claim if succeeds {
@@ -155,10 +164,10 @@ pub fn vet_and_rank(
   }
 
   var repairs = List<Repair>()
-  for steps in proposals {
+  for path in proposals {
     invariant copies_are_released()
 
-    repairs.push(vet(origin, input, steps, pace) else fail InconsistentParser {})
+    repairs.push(vet(origin, input, path, pace) else fail InconsistentParser {})
   }
 
   repairs.sort_by(repair => (repair.cost, -repair.reach))

@@ -1,4 +1,4 @@
-import ./fakes { never_cancel, input_of, origin, parser_after, steps_of }
+import ./fakes { never_cancel, input_of, origin, parser_after, path_of }
 import ./input { Options }
 import ./parser { Parser }
 
@@ -6,7 +6,7 @@ with Parser = parser_after("n")
 
 // The cost and the reach of a repair, after the parser has accepted one number.
 fn vetted(rest: Str, steps: Str) -> (Int, Size)? uses Parser {
-  repair = vet(origin, input_of(rest, Options { lookahead: 6 }), steps_of(steps), never_cancel)
+  repair = vet(origin, input_of(rest, Options { lookahead: 6 }), path_of(steps), never_cancel)
   expect Parser.copies.is_empty()
   repair.map(found => (found.cost, found.reach))
 }
@@ -32,12 +32,43 @@ test vetted {
   "?????+n+?", "d? d? d? d? d?" => (5, 6)
 }
 
+// How far back a repair starts and its reach, when the earlier tokens `+n+n+n` follow the number.
+fn vetted_earlier(rest: Str, start: Size, steps: Str) -> (Size, Size)? uses Parser {
+  input = Input { ..input_of("+n+n+n" + rest, Options { lookahead: 6 }), failure: 6 }
+  repair = vet(origin, input, path_of(steps, start), never_cancel)
+  expect Parser.copies.is_empty()
+  repair.map(found => (found.back, found.reach))
+}
+
+test vetted_earlier {
+  // The rejected token is the first of the three that are required, however early the edit is.
+  ")+n?", 1, "i("        => (5, 3)
+  ")+?", 1, "i("         => none
+  "?", 1, "i("           => none
+  ")", 1, "i("           => (5, 2)
+  // After a later edit, they count from that.
+  "?+n+?", 6, "d?"       => (0, 4)
+  "?)+n?", 5, "i( an d?" => (1, 4)
+  "?)+?", 5, "i( an d?"  => none
+  // The steps have to fit the input where they start, which can't be past the rejected token.
+  "n", 5, "dn"           => (1, 2)
+  "n", 4, "dn"           => none
+  "+?n", 7, "d?"         => none
+  // The lookahead counts from the rejected token.
+  ")+n+n+n+n", 1, "i("   => (5, 6)
+}
+
+test "a repair isn't accepted if an earlier token before it is rejected" {
+  input = Input { ..input_of("?n"), failure: 1 }
+  expect vet(origin, input, path_of("i+", 1), never_cancel) is none
+}
+
 test "repairs are ranked by cost, and then by how far they get" {
-  cheap = steps_of("i+")
-  near = steps_of("i+ in i+")
-  far = steps_of("i+ i( i(")
+  cheap = path_of("i+")
+  near = path_of("i+ in i+")
+  far = path_of("i+ i( i(")
   ranked = vet_and_rank(origin, input_of("n+n))"), [near, far, cheap], never_cancel)
-  expect ranked.map(repair => repair.steps) == [cheap, far, near]
+  expect ranked.map(repair => repair.steps) == [cheap.steps, far.steps, near.steps]
   expect ranked.map(repair => (repair.cost, repair.reach)) == [(1, 3), (3, 6), (3, 3)]
 }
 
@@ -45,7 +76,7 @@ test "a proposal that doesn't work is never shown" {
   expect vet_and_rank(
     origin,
     input_of("n"),
-    [steps_of("i+"), steps_of("i)")],
+    [path_of("i+"), path_of("i)")],
     never_cancel,
   ) fails InconsistentParser {}
 }

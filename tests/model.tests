@@ -6,7 +6,7 @@ import /search/explorer { Explorer }
 import /search/fakes { FakeParser, Fingerprints, Grammar, Mode, State, never_cancel, origin }
 import /search/input { Input, Options }
 import /search/parser { Parser }
-import /search/steps { Step, Token, TokenCosts }
+import /search/steps { Path, Step, Token, TokenCosts }
 import /search/vetting { InconsistentParser, Repair }
 import /search/watch { Canceled }
 
@@ -245,7 +245,7 @@ test "a search that's run a little at a time ends the same way" (seed: u64, budg
 }
 
 // What a whole search proposes, if it's canceled after each of these numbers of steps in turn.
-fn Case.proposals(self, stretches: [u8]) -> List<List<Step>> {
+fn Case.proposals(self, stretches: [u8]) -> List<Path> {
   input = Input { tokens: @tokens, costs: @costs, options: @options }
   var fake = @parser(), explorer = Explorer.new(input), cancellations = 0, steps = 0
   while not explorer.is_finished(input) {
