@@ -5,7 +5,8 @@ import ./search/input { Input, Options }
 import ./search/parser { Parser, Scratch, StateId, copies_are_released, is_live }
 import ./search/steps { Token, TokenCosts }
 import ./search/vetting {
-  InconsistentParser, Repair, are_permitted, can_resume, is_ranked, price, vet_and_rank, was_vetted,
+  InconsistentParser, Repair, are_permitted, can_resume, copy_at_failure, is_ranked, price,
+  vet_and_rank, was_vetted,
 }
 import ./search/watch { Canceled, Watch }
 
@@ -28,8 +29,9 @@ UnknownToken is Shown {
 pub type Outcome =
   // At least one repair, best first.
   | repaired(List<Repair>)
-  // No repair was found within the budget. This is the first position from which the parser, in
-  // the state that it's in, accepts the required tokens or finishes, or none if there isn't one.
+  // No repair was found within the budget. This is the fewest tokens to skip, from the rejected one
+  // on, for the parser to accept the required tokens or finish, or none if no number will do. It
+  // goes on from its state just before the rejected token.
   | out_of_budget(Size?)
   // No insertions and deletions can help.
   | no_repair
@@ -39,7 +41,7 @@ pub type Outcome =
 pub type Search {
   input: Input,
   explorer: Explorer,
-  // Parsing can't resume at any position before this.
+  // Parsing can't resume after skipping fewer tokens than this.
   skipped: Size = 0,
   // What was explored can't be trusted once the parser has contradicted itself.
   is_spoiled: Bool = false,
@@ -78,8 +80,12 @@ export fn Search.run(edit self, state: StateId, budget: Size, is_canceled: fn() 
     every repair in repairs { was_vetted(repair, state, @input) }
   }
 
-  claim if succeeds and result is :out_of_budget(some(position)) {
-    can_resume(state, @input, position, _) returned true
+  claim if succeeds and result is :out_of_budget(some(skipped)) {
+    any copy_at_failure(origin, problem, _) returned at_failure {
+      origin == state
+        and problem == @input
+        and can_resume(at_failure, @input, @input.failure + skipped, _) returned true
+    }
   }
 
   // A costlier repair never outranks a cheaper one, by the caller's own costs.
@@ -148,23 +154,47 @@ fn Search.carry_on(edit self, state: StateId, budget: Size, is_canceled: fn() ->
   proposals = @explorer.proposals(@input, () => watch.step(is_canceled))
   repairs = vet_and_rank(state, @input, proposals, () => watch.step(is_canceled))
   if not repairs.is_empty() { return :repaired(repairs) }
-  if @is_finished() { :no_repair } else { @find_place_to_resume(state, is_canceled) }
+  if @is_finished() { return :no_repair }
+  :out_of_budget(@find_place_to_resume(state, edit watch, is_canceled))
 }
 
-fn Search.find_place_to_resume(edit self, state: StateId, is_canceled: fn() -> Bool) -> Outcome {
+fn Search.find_place_to_resume(
+  edit self,
+  state: StateId,
+  edit watch: Watch,
+  is_canceled: fn() -> Bool,
+) -> Size? {
   claim copies_are_released()
 
-  var watch = Watch {}
-  while @skipped < @input.finish() {
+  // Every position is tried on a fork of one copy, so the earlier tokens are only fed once.
+  at_failure = copy_at_failure(state, @input, () => watch.step(is_canceled))
+  place = @skip_until_parsed(at_failure, edit watch, is_canceled) catch e {
+    at_failure.release()
+    fail e
+  }
+
+  at_failure.release()
+  place
+}
+
+fn Search.skip_until_parsed(
+  edit self,
+  at_failure: Scratch,
+  edit watch: Watch,
+  is_canceled: fn() -> Bool,
+) -> Size? {
+  claim copies_are_released()
+
+  while @input.failure + @skipped < @input.finish() {
     invariant copies_are_released()
 
     watch.check(is_canceled)
-    if can_resume(state, @input, @skipped, () => watch.step(is_canceled)) {
-      return :out_of_budget(@skipped)
+    if can_resume(at_failure, @input, @input.failure + @skipped, () => watch.step(is_canceled)) {
+      return @skipped
     }
 
     @skipped += 1
   }
 
-  :out_of_budget(none)
+  none
 }

@@ -24,12 +24,13 @@ pub data Repair {
 }
 
 // The parser rejected tokens that should have worked. Either its copies aren't independent, or two
-// different states have the same fingerprint, or a run was given another state than the one before.
+// different states have the same fingerprint, or a run was given another state than the one before,
+// or the earlier tokens don't follow from the state that was given.
 pub data InconsistentParser {}
 
 InconsistentParser is Shown {
   fn text(self) -> Text {
-    "the parser's answers disagree: check its copies and its fingerprints"
+    "the parser's answers disagree: check its copies, its fingerprints and any earlier tokens"
   }
 }
 
@@ -174,21 +175,46 @@ pub fn vet_and_rank(
   repairs
 }
 
-// Whether parsing can continue if the tokens before `position` are skipped.
+// Returns a new copy of `origin` that has accepted the earlier tokens.
+pub fn copy_at_failure(origin: StateId, input: Input, pace: fn() fails Canceled) -> Scratch {
+  claim Parser.copy_state.calls.size <= 1
+  claim before Parser.feed(id, _) { Parser.copy_state(origin) returned id and is_live(id) }
+  claim if succeeds {
+    Parser.copy_state(origin) returned result.id()
+      and accepted_tokens() == tokens_between(input.tokens, 0, input.failure)
+      and not (Parser.feed returned false)
+  }
+
+  scratch = Scratch.of(origin)
+  {
+    stop = scratch.parse(input.tokens, 0, input.failure, pace)
+    if stop < input.failure { fail InconsistentParser {} }
+  } catch e {
+    scratch.release()
+    fail e
+  }
+
+  scratch
+}
+
+// Whether parsing can continue from the point of failure, if it skips from there to `position`.
 pub fn can_resume(
-  origin: StateId,
+  at_failure: Scratch,
   input: Input,
   position: Size,
   pace: fn() fails Canceled,
 ) -> Bool {
   claim Parser.copy_state.calls.size <= 1
-  claim before Parser.feed(id, _) { Parser.copy_state(origin) returned id and is_live(id) }
+  claim before Parser.feed(id, _) {
+    Parser.copy_state(at_failure.id()) returned id and is_live(id)
+  }
+
   claim if succeeds { result == not (Parser.feed returned false) }
   claim if succeeds and result { accepted_tokens() == required_tokens(input, position) }
   claim copies_are_released()
 
   target = input.target(position)
-  scratch = Scratch.of(origin)
+  scratch = at_failure.fork()
   stop = scratch.parse(input.tokens, position, target, pace) catch e {
     scratch.release()
     fail e
