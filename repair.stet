@@ -18,7 +18,8 @@ claim never uses Parser.feed except [Scratch.feed]
 // What's claimed of `Scratch.release` has to cover every release, except an abort's cleanup.
 claim never uses Parser.release except [Scratch.release, parser.release_after_abort]
 
-// The input has a kind of token that the table of costs doesn't.
+// The input has a kind of token that the table of costs doesn't. Its position counts from the first
+// token that was given, which is the first earlier one if there are any.
 pub data UnknownToken { position: Size, token: Token }
 
 UnknownToken is Shown {
@@ -58,21 +59,42 @@ export fn Search.new(tokens: [Token], costs: [TokenCosts], options: Options) -> 
   claim fails == tokens.any(token => token >= costs.size)
   claim if succeeds { result.input == Input { tokens, costs, options } }
 
-  if tokens.find_where(token => token >= costs.size) is some(position) {
-    fail UnknownToken { position, token: tokens[position] }
+  Search.looking_back([], tokens, costs, options)
+}
+
+// Prepares a search whose repairs may also start among the `earlier` tokens, which are those that
+// the parser accepted just before it rejected the first of `tokens`. Run it with the state from
+// before the first of them.
+export fn Search.looking_back(
+  earlier: [Token],
+  tokens: [Token],
+  costs: [TokenCosts],
+  options: Options,
+) -> Search fails UnknownToken {
+  require costs.size <= 1 << 32, "a kind of token has to fit in 32 bits"
+
+  claim fails == (earlier + tokens).any(token => token >= costs.size)
+  claim if succeeds {
+    result.input == Input { tokens: earlier + tokens, failure: earlier.size, costs, options }
   }
 
-  problem = Input { tokens, costs, options }
+  all = earlier + tokens
+  if all.find_where(token => token >= costs.size) is some(position) {
+    fail UnknownToken { position, token: all[position] }
+  }
+
+  problem = Input { tokens: all, failure: earlier.size, costs, options }
   Search { explorer: Explorer.new(problem), input: problem }
 }
 
 // Searches from `state`, which is the parser's state before it was given the token that it
-// rejected. That state is only copied, and stays the caller's. Running an unfinished search again,
-// from an equal state, carries on where it stopped.
+// rejected, or before the earlier tokens if there are any. That state is only copied, and stays the
+// caller's. Running an unfinished search again, from an equal state, carries on where it stopped.
 //
-// `budget` is how many tokens the search may feed or delete. The edit that uses it up is seen
-// through, and checking the repairs or finding a place to resume comes on top. `is_canceled` is
-// asked at least once for every 64 tokens that are fed, and stops the run by returning true.
+// `budget` is how many tokens the search may feed or delete, earlier ones included. The edit that
+// uses it up is seen through, and checking the repairs or finding a place to resume comes on top.
+// `is_canceled` is asked at least once for every 64 tokens that are fed, and stops the run by
+// returning true.
 export fn Search.run(edit self, state: StateId, budget: Size, is_canceled: fn() -> Bool) -> Outcome
     fails InconsistentParser {
   // Every repair and every place to resume has just been tried on the parser.

@@ -11,6 +11,7 @@ import ./vetting { InconsistentParser }
 import ./watch { Canceled }
 
 type Action =
+  // Parses the earlier tokens, and adds a root before each of them and at the point of failure.
   | start
   // Carries on with the advances that a cancellation interrupted.
   | advance(NodeId)
@@ -107,7 +108,7 @@ pub fn Explorer.make_move(
   scratch.release()
 }
 
-// `scratch` is a new copy of the state at the point of failure.
+// `scratch` is a new copy of the caller's state.
 fn Explorer.act(
   edit self,
   move: Move,
@@ -120,11 +121,14 @@ fn Explorer.act(
   claim if succeeds { Parser.feed.calls.size <= @work - old @work }
 
   if move.action is :advance(node) | :delete(node) | :insert(node, _) {
-    @rebuild(node, scratch, pace) catch Canceled(e) { @put_back(move, e) }
+    @rebuild(node, scratch, input, pace) catch Canceled(e) { @put_back(move, e) }
   }
 
   match move.action {
-    :start => @advance_from(@graph.add_root(0, scratch.fingerprint()), scratch, input, pace)
+    :start => {
+      root = @add_roots(scratch, input, pace) catch Canceled(e) { @put_back(move, e) }
+      @advance_from(root, scratch, input, pace)
+    }
     :advance(node) => @advance_from(node, scratch, input, pace)
     :delete(node) => {
       step = Step.delete(input.tokens[@graph.place(node).position])
@@ -140,13 +144,46 @@ fn Explorer.act(
   }
 }
 
-// Brings `scratch` from the point of failure to the node.
-fn Explorer.rebuild(edit self, node: NodeId, scratch: Scratch, pace: fn() fails Canceled) {
+// Brings `scratch` to the point of failure, and returns the root there. Only edits lead out of the
+// earlier roots, since a repair starts with its first one.
+fn Explorer.add_roots(
+  edit self,
+  scratch: Scratch,
+  input: Input,
+  pace: fn() fails Canceled,
+) -> NodeId {
+  claim if succeeds { Parser.feed.calls.size == @work - old @work }
+  claim if succeeds { @graph.place(result).position == input.failure }
+
+  var fingerprints = List<u64?>()
+  for token in input.tokens[..input.failure] {
+    fingerprints.push(scratch.fingerprint())
+    if not scratch.feed(token, pace) { fail InconsistentParser {} }
+    @work += 1
+  }
+
+  // Moves of one cost go by node, so this order spends a small budget near the rejected token.
+  root = @graph.add_root(input.failure, scratch.fingerprint())
+  for position, fingerprint in reverse fingerprints {
+    @queue_edits(@graph.add_root(position, fingerprint), input)
+  }
+
+  root
+}
+
+// Brings `scratch` from the caller's state to the node.
+fn Explorer.rebuild(
+  edit self,
+  node: NodeId,
+  scratch: Scratch,
+  input: Input,
+  pace: fn() fails Canceled,
+) {
   claim if succeeds { Parser.feed.calls.size <= @work - old @work }
 
   path = @graph.first_path(node, pace)
-  @work += path.steps.size
-  if not scratch.follow(path.steps, pace) { fail InconsistentParser {} }
+  @work += path.start + path.steps.size
+  if not scratch.replay(input.tokens, path, pace) { fail InconsistentParser {} }
 }
 
 fn Explorer.try_insertions(
@@ -214,7 +251,8 @@ fn Explorer.search_after(
 }
 
 // Feeds the input from a new node until the repair is complete, the parser rejects a token or the
-// path merges with another. Edits are queued at each node on the way.
+// path merges with another. Edits are queued at each node on the way, until the required number of
+// tokens have been accepted. If those were earlier tokens, the repair still has further to go.
 fn Explorer.advance_from(
   edit self,
   start: NodeId,
@@ -231,9 +269,11 @@ fn Explorer.advance_from(
   claim before Shortlist.offer(_, goal, _) {
     parsed_to = from.position + accepted_tokens().size
     is_at_end = parsed_to == input.tokens.size + 1
+    furthest = input.failure + input.options.lookahead
     (from.accepted + accepted_tokens().size >= input.options.required or is_at_end)
-      and goal.reach == min(parsed_to, input.options.lookahead)
-      and (parsed_to >= input.options.lookahead or is_at_end or Parser.feed returned false)
+      and (parsed_to >= input.failure + input.options.required or is_at_end)
+      and goal.reach == min(parsed_to, furthest)
+      and (parsed_to >= furthest or is_at_end or Parser.feed returned false)
   }
 
   cost = @graph.cost(start)
@@ -258,10 +298,14 @@ fn Explorer.advance_from(
     node = @graph.add_step(node, :advance(token), cost, scratch.fingerprint()) else return
   }
 
-  position = min(@graph.place(node).position, input.horizon())
-  reach = scratch.parse(input.tokens, position, input.horizon(), pace) catch e { @stop_at(node, e) }
-  @work += min(reach + 1, input.horizon()) - position
-  @offer(Goal { node, cost, reach }, input)
+  target = input.target(input.failure)
+  limit = max(target, input.horizon())
+  position = min(@graph.place(node).position, limit)
+  stop = scratch.parse(input.tokens, position, limit, pace) catch e { @stop_at(node, e) }
+  @work += min(stop + 1, limit) - position
+  if stop >= target {
+    @offer(Goal { node, cost, reach: min(stop, input.horizon()) }, input)
+  }
 }
 
 fn Explorer.offer(edit self, goal: Goal, input: Input) {

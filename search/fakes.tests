@@ -32,8 +32,8 @@ pub data State { mode: u8 = 0, depth: Size = 0 }
 // One mode of a finite automaton: the mode after each kind of token, and whether it can end.
 pub data Mode { next: List<u8?>, can_end: Bool }
 
-// `arithmetic` has numbers, two operators and parentheses.
-pub type Grammar = arithmetic | automaton(List<Mode>)
+// `arithmetic` has numbers, two operators and parentheses. `balanced` has just the parentheses.
+pub type Grammar = arithmetic | balanced | automaton(List<Mode>)
 
 const wants_operand: u8 = 0
 const wants_operator: u8 = 1
@@ -41,6 +41,13 @@ const wants_operator: u8 = 1
 // The state after `token`, or none if it's rejected.
 pub fn Grammar.next(self, state: State, token: Token) -> State? {
   if self is :automaton(modes) { return State { mode: try modes[state.mode].next[token] } }
+  if self is :balanced {
+    return match alphabet[token] {
+      '(' => State { depth: state.depth + 1 }
+      ')' if state.depth > 0 => State { depth: state.depth - 1 }
+      else => none
+    }
+  }
 
   match (state.mode == wants_operand, alphabet[token]) {
     (true, 'n') => State { ..state, mode: wants_operator }
@@ -54,6 +61,7 @@ pub fn Grammar.next(self, state: State, token: Token) -> State? {
 pub fn Grammar.can_end(self, state: State) -> Bool {
   match self {
     :arithmetic => state.mode == wants_operator and state.depth == 0
+    :balanced => state.depth == 0
     :automaton(modes) => modes[state.mode].can_end
   }
 }

@@ -3,7 +3,7 @@
 import ./graph { NodeId }
 import ./input { Input }
 
-// A node where a repair is complete. Every path to it has this cost and this reach.
+// A node where a repair is complete. Every path to it has this cost, and reaches this position.
 pub data Goal { node: NodeId, cost: Int, reach: Size }
 
 // The goals that have this cost and this reach.

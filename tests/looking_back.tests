@@ -1,0 +1,90 @@
+// Repairs that start before the rejected token, mostly with README.md's balanced parentheses.
+
+import /repair { Outcome, Search, UnknownToken }
+import /search/fakes { FakeParser, Fingerprints, origin, steps_of, tokens_of, unit_costs }
+import /search/input { Options }
+import /search/parser { Parser }
+import /search/vetting { InconsistentParser, Repair }
+
+const ample = 100_000
+
+with Parser = FakeParser { grammar: :balanced }
+
+fn search_of(earlier: Str, rest: Str, options: Options = Options {}) -> Search {
+  var costs = copy unit_costs
+  costs[tokens_of(")")[0]].delete = 2
+  Search.looking_back(tokens_of(earlier), tokens_of(rest), costs, options)
+}
+
+fn outcome_of(earlier: Str, rest: Str) -> Outcome {
+  var fake = FakeParser { grammar: :balanced, fingerprints: each(Fingerprints.exact, :absent) }
+  var search = search_of(earlier, rest)
+  outcome = with Parser = edit fake { search.run(origin, ample, () => false) }
+  expect search.is_finished() and fake.copies.is_empty()
+  outcome
+}
+
+// Repairs of one cost and reach, each given by how far back it starts and its steps.
+fn tied(cost: Int, reach: Size, repairs: [(Size, Str)]) -> Outcome {
+  :repaired(repairs.map(((back, steps)) => Repair { back, steps: steps_of(steps), cost, reach }))
+}
+
+test "of repairs that tie, those that start nearer the rejected token come first" {
+  expect outcome_of("()", ")(")
+    == tied(2, 3, [(0, "i( a) d("), (0, "i( a) a( i)"), (1, "i( a) a) d(")])
+}
+
+test "with no earlier tokens, every repair starts at the rejected one" {
+  expect outcome_of("", ")(") == tied(2, 3, [(0, "i( a) d("), (0, "i( a) a( i)")])
+}
+
+test "a repair can start by inserting before an earlier token, or by deleting one" {
+  expect outcome_of("(()", "") == tied(1, 1, [(0, "i)"), (1, "i)"), (2, "d(")])
+}
+
+test "earlier tokens don't count among the required ones" {
+  // Inserting `(` 6 back lets the parser accept seven tokens, but only one of those is required.
+  expect outcome_of("()()()", "))") == tied(2, 3, [(0, "i( i("), (0, "i( a) i("), (1, "i( i(")])
+}
+
+test "the place to resume counts from the rejected token" {
+  var search = search_of("()", "))()")
+  expect search.run(origin, 0, () => false) == :out_of_budget(2) and Parser.copies.is_empty()
+}
+
+test "an earlier token that's rejected fails the run, whatever the budget" {
+  var search = search_of("())", "))()")
+  expect search.run(origin, each(0, 1, ample), () => false) fails InconsistentParser {}
+  expect Parser.copies.is_empty()
+  expect search.run(origin, each(0, ample), () => false) fails InconsistentParser {}
+}
+
+test "a token that has no costs is refused, by its position among all that were given" {
+  expect Search.looking_back([0, 6], [7], unit_costs, Options {}) fails UnknownToken {
+    position: 1,
+    token: 6,
+  }
+
+  expect Search.looking_back([0, 1], [7], unit_costs, Options {}) fails UnknownToken {
+    position: 2,
+    token: 7,
+  }
+}
+
+// The repairs of cost 1 for a `)` that comes after 200 numbers, each with a `+` but the last.
+fn starts_of_repairs(budget: Size) -> List<Size> {
+  var fake = FakeParser {}
+  var search = search_of("n+".repeat(199) + "n", ")", Options { max_repairs: 1000 })
+  outcome = with Parser = edit fake { search.run(origin, budget, () => false) }
+  :repaired(repairs) = outcome else return []
+  repairs.map(repair => repair.back)
+}
+
+test "the last edit can be any distance back" {
+  expect starts_of_repairs(1_000_000) == List.filled_by(200, numbers => 2 * numbers + 1)
+}
+
+test "earlier tokens are charged each time that they're fed, and the nearest are edited first" {
+  // Each place takes two moves, and each move feeds about 400 tokens.
+  expect starts_of_repairs(400) == [] and starts_of_repairs(4000) == [1, 3]
+}
