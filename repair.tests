@@ -211,7 +211,20 @@ test "looking for a place to resume can be canceled" with Parser = parser_after(
 }
 
 // Work that's long, though it's all in one move, or comes after the last.
-type LongWork = reach | required_tokens | insertions | ties | full_list | place_to_resume
+type LongWork =
+  | reach
+  | required_tokens
+  | insertions
+  | ties
+  | full_list
+  | place_to_resume
+  | earlier_tokens
+  | earlier_tokens_to_resume
+
+// A search at a stray `)`, with this many earlier tokens.
+fn looking_far_back(count: Size) -> Search {
+  Search.looking_back(tokens_of("+n".repeat(count / 2)), tokens_of(")"), unit_costs, Options {})
+}
 
 // A parser, a search that does that work, and a budget for it.
 fn LongWork.prepare(self) -> (FakeParser, Search, Size) {
@@ -222,6 +235,8 @@ fn LongWork.prepare(self) -> (FakeParser, Search, Size) {
     :reach => (parser_after("n"), Search.new(sums, unit_costs, far), 10)
     :required_tokens => (parser_after("n"), Search.new(sums, unit_costs, strict), 10)
     :place_to_resume => (parser_after("n"), Search.new(sums, unit_costs, strict), 0)
+    :earlier_tokens => (parser_after("n"), looking_far_back(70), ample)
+    :earlier_tokens_to_resume => (parser_after("n"), looking_far_back(400), 0)
     :full_list => {
       // There are 27 repairs that stop at the `?`, and no budget for one that gets past it.
       rest = tokens_of("nnn" + "+n".repeat(20) + "?")

@@ -14,6 +14,8 @@ data Case {
   grammar: Grammar,
   start: State,
   tokens: List<Token>,
+  // How many of `tokens` come before the rejected one. `start` is the state before them all.
+  earlier: Size = 0,
   costs: List<TokenCosts>,
   options: Options,
   rotation: u8,
@@ -66,6 +68,16 @@ fn Case.valid_tokens(self, edit rng: random.Rng, size: Size) -> List<Token> {
   tokens
 }
 
+// Drops or adds a token, somewhere among the first `span`.
+fn Case.make_mistake(self, edit rng: random.Rng, edit tokens: List<Token>, span: Size) {
+  at = rng.below(min(span, tokens.size) + 1)
+  if at < tokens.size and rng.below(2) == 0 {
+    _ = tokens.remove(at)
+  } else {
+    tokens.insert(at, u32(rng.below(@costs.size)))
+  }
+}
+
 // Random tokens fail too soon for a large `required` or `lookahead` to matter, so this is valid
 // input with a few mistakes in it. The first is near the start.
 fn long_case(seed: u64) -> Case {
@@ -74,12 +86,7 @@ fn long_case(seed: u64) -> Case {
   size = [12, 40, 400][rng.below(3)]
   var tokens = case.valid_tokens(edit rng, size)
   for span in [size, size, 12, 2].last_items(1 + rng.below(4)) {
-    at = rng.below(min(span, tokens.size) + 1)
-    if at < tokens.size and rng.below(2) == 0 {
-      _ = tokens.remove(at)
-    } else {
-      tokens.insert(at, u32(rng.below(case.costs.size)))
-    }
+    case.make_mistake(edit rng, edit tokens, span)
   }
 
   lookahead = [rng.below(size + 3), Options {}.lookahead, 1 << 56][rng.below(3)]
@@ -87,9 +94,42 @@ fn long_case(seed: u64) -> Case {
   Case { ..case, tokens, options, max_cost: 2 }
 }
 
-// A test that calls this is run on both kinds of case.
+// Random tokens that come after a few valid ones, which the search looks back at.
+fn random_case_looking_back(seed: u64) -> Case {
+  case = random_case(seed)
+  var rng = random.new(~seed)
+  size = 1 + rng.below(5)
+  earlier = case.valid_tokens(edit rng, size)
+  Case { ..case, tokens: earlier + case.tokens, earlier: earlier.size, max_cost: 3 }
+}
+
+// Valid input with a few mistakes. The search looks back at all that the parser accepts, up to 24.
+fn long_case_looking_back(seed: u64) -> Case {
+  case = long_case(seed)
+  var rng = random.new(seed), tokens = case.valid_tokens(edit rng, 40)
+  for span in [40, 16, 16].last_items(1 + rng.below(3)) {
+    case.make_mistake(edit rng, edit tokens, span)
+  }
+
+  accepted = Case { ..case, tokens }.accepted(case.start, 0)
+  Case { ..case, tokens, earlier: min(accepted, min(tokens.size, 24)) }
+}
+
+// A test that calls one of these is run on each kind of case that it has.
+fn each_case_looking_back(seed: u64) -> Case {
+  if each(false, true) { long_case_looking_back(seed) } else { random_case_looking_back(seed) }
+}
+
 fn each_case(seed: u64) -> Case {
+  if each(false, true) { return each_case_looking_back(seed) }
   if each(false, true) { long_case(seed) } else { random_case(seed) }
+}
+
+// The state after the first `count` of the earlier tokens.
+fn Case.state_after(self, count: Size) -> State {
+  var state = @start
+  for token in @tokens[..count] { state = @grammar.next(state, token) else panic("it's valid") }
+  state
 }
 
 // How many tokens the parser accepts from `position` on. The end of the input counts as one.
@@ -101,12 +141,15 @@ fn Case.accepted(self, state: State, position: Size) -> Int {
 
 fn Case.can_continue(self, state: State, position: Size) -> Bool {
   accepted = @accepted(state, position)
-  accepted >= @options.required or position + accepted > @tokens.size
+  left_before_rejected = max(@earlier - position, 0)
+  accepted >= left_before_rejected + @options.required or position + accepted > @tokens.size
 }
 
-// Every repair that begins with `steps`, which end in an edit and leave the parser at `position`.
+// Every repair that starts `back` tokens back and begins with `steps`, which end in an edit and
+// leave the parser at `position`.
 fn Case.repairs_after(
   self,
+  back: Size,
   steps: [Step],
   cost: Int,
   start: State,
@@ -116,8 +159,8 @@ fn Case.repairs_after(
 
   var repairs = List<Repair>(), path = copy steps, state = start
   if @can_continue(start, position) {
-    reach = min(position + @accepted(start, position), @options.lookahead)
-    repairs.push(Repair { steps, cost, reach })
+    reach = min(position + @accepted(start, position) - @earlier, @options.lookahead)
+    repairs.push(Repair { back, steps, cost, reach })
   }
 
   // An edit that came after the required tokens would belong to the next error.
@@ -126,12 +169,12 @@ fn Case.repairs_after(
       price = costs.insert else continue
       next = @grammar.next(state, u32(kind)) else continue
       if path.last() is some(:delete(_)) { continue }
-      repairs.append(@repairs_after(path + [Step.insert(u32(kind))], cost + price, next, at))
+      repairs.append(@repairs_after(back, path + [Step.insert(u32(kind))], cost + price, next, at))
     }
 
     token = @tokens.get(at) else break
     price = @costs[token].delete
-    repairs.append(@repairs_after(path + [Step.delete(token)], cost + price, state, at + 1))
+    repairs.append(@repairs_after(back, path + [Step.delete(token)], cost + price, state, at + 1))
     state = @grammar.next(state, token) else break
     path.push(:advance(token))
   }
@@ -141,15 +184,26 @@ fn Case.repairs_after(
 
 // The repairs that are worth showing, best first.
 fn Case.expected(self) -> List<Repair> {
-  all = @repairs_after([], 0, @start, 0)
+  var all = List<Repair>()
+  for back in 0..=@earlier {
+    found = @repairs_after(back, [], 0, @state_after(@earlier - back), @earlier - back)
+
+    // One that starts earlier does so by deleting that token, or by inserting before it.
+    all.append(
+      found.filter(each => back == 0 or each.steps.first() is some(:insert(_) | :delete(_)))
+    )
+  }
+
   cheapest = all.map(repair => repair.cost).min() else return []
   all
     .filter(repair => repair.cost <= cheapest + @options.extra_cost)
     .filter(repair => all.all(other => other.cost >= repair.cost or other.reach < repair.reach))
-    .sorted_by(repair => (repair.cost, -repair.reach, repair.steps.map(step => @rank(step))))
+    .sorted_by(repair => {
+      (repair.cost, -repair.reach, repair.back, repair.steps.map(step => @rank(step)))
+    })
 }
 
-// Repairs that tie are in the dictionary order of their steps.
+// Repairs that tie, and start at one place, are in the dictionary order of their steps.
 fn Case.rank(self, step: Step) -> (Int, Int, Int) {
   match step {
     :delete(token) => (-Int(@costs[token].delete), 0, 0)
@@ -162,10 +216,14 @@ fn Case.parser(self, fingerprints: Fingerprints = :exact) -> FakeParser {
   FakeParser { grammar: @grammar, start: @start, fingerprints, rotation: @rotation }
 }
 
+fn Case.search(self) -> Search {
+  Search.looking_back(@tokens[..@earlier], @tokens[@earlier..], @costs, @options)
+}
+
 // Gives one search each of the budgets in turn, and returns the last outcome.
 fn Case.run(self, budgets: [Size], fingerprints: Fingerprints = :exact) -> Outcome {
   var fake = @parser(fingerprints)
-  var search = Search.new(@tokens, @costs, @options), outcome = Outcome.canceled
+  var search = @search(), outcome = Outcome.canceled
   for budget in budgets {
     outcome = with Parser = edit fake { search.run(origin, budget, () => false) }
     expect fake.copies.is_empty()
@@ -203,7 +261,7 @@ test "merging changes neither the repairs nor their order" (seed: u64) {
 
 // How many tokens a search feeds, or none if it doesn't finish.
 fn Case.feeds(self, fingerprints: Fingerprints) -> Int? {
-  var fake = @parser(fingerprints), search = Search.new(@tokens, @costs, @options)
+  var fake = @parser(fingerprints), search = @search()
   _ = with Parser = edit fake { search.run(origin, ample, () => false) }
   if search.is_finished() { fake.feeds } else { none }
 }
@@ -246,7 +304,7 @@ test "a search that's run a little at a time ends the same way" (seed: u64, budg
 
 // What a whole search proposes, if it's canceled after each of these numbers of steps in turn.
 fn Case.proposals(self, stretches: [u8]) -> List<Path> {
-  input = Input { tokens: @tokens, costs: @costs, options: @options }
+  input = Input { tokens: @tokens, failure: @earlier, costs: @costs, options: @options }
   var fake = @parser(), explorer = Explorer.new(input), cancellations = 0, steps = 0
   while not explorer.is_finished(input) {
     with Parser = edit fake {
@@ -275,14 +333,15 @@ test "a search that's canceled at any steps ends the same way" (seed: u64) {
 
 test "with no budget, the place to resume is the first that works" (seed: u64) {
   case = each_case(seed)
-  places = List.filled_by(case.tokens.size + 1, at => at)
-  expect case.run([0]) == :out_of_budget(places.find_where(at => case.can_continue(case.start, at)))
+  state = case.state_after(case.earlier)
+  places = List.filled_by(case.tokens.size - case.earlier + 1, skipped => case.earlier + skipped)
+  expect case.run([0]) == :out_of_budget(places.find_where(at => case.can_continue(state, at)))
 }
 
 // Whether the steps fit the input, and let the parser continue.
-fn Case.is_repaired_by(self, steps: [Step]) -> Bool {
-  var state = @start, position = 0
-  for step in steps {
+fn Case.is_repaired_by(self, repair: Repair) -> Bool {
+  var position = @earlier - repair.back, state = @state_after(position)
+  for step in repair.steps {
     if step is :delete(token) | :advance(token) {
       if @tokens.get(position) != token { return false }
       position += 1
@@ -305,7 +364,7 @@ test "no budget and no bad fingerprint lets a wrong repair through" (seed: u64, 
   }
 
   repairs = repairs_in(outcome)
-  expect repairs.all(repair => case.is_repaired_by(repair.steps))
+  expect repairs.all(repair => case.is_repaired_by(repair))
   expect repairs.map(repair => repair.cost).is_sorted()
 }
 
@@ -314,4 +373,38 @@ test "a run that's cut short gives the cheapest repair or none" (seed: u64, budg
   cheapest = case.expected().first() else return
   outcome = case.run([budget])
   expect outcome is :out_of_budget(_) or repairs_in(outcome).first()?.cost == cheapest.cost
+}
+
+// The same error, for a caller that only gives the last `count` of the earlier tokens.
+fn Case.keeping(self, count: Size) -> Case {
+  dropped = @earlier - count
+  Case { ..self, start: @state_after(dropped), tokens: @tokens[dropped..], earlier: count }
+}
+
+// The first repair of a search that finishes, if it has one.
+fn Case.best(self) -> Repair? {
+  var fake = @parser(), search = @search()
+  outcome = with Parser = edit fake { search.run(origin, ample, () => false) }
+  if search.is_finished() { repairs_in(outcome).first() } else { none }
+}
+
+test "looking back never makes the first repair costlier, or get less far" (seed: u64) {
+  case = each_case_looking_back(seed)
+  without = case.keeping(each(0, case.earlier / 2)).best() else return
+  if case.feeds(:exact) is none { return }
+  best = case.best() else panic("a repair was lost")
+  expect (best.cost, -best.reach) <= (without.cost, -without.reach)
+}
+
+test "a run fails if any earlier token is rejected" (seed: u64, budget: u8) {
+  valid = each_case(seed)
+  accepted = valid.accepted(valid.start, 0)
+  if accepted >= valid.tokens.size { return }
+  case = Case { ..valid, earlier: each(accepted + 1, valid.tokens.size) }
+  var fake = case.parser(), search = case.search()
+  with Parser = edit fake {
+    expect search.run(origin, each(0, Int(budget)), () => false) fails InconsistentParser {}
+  }
+
+  expect fake.copies.is_empty()
 }
