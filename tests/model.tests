@@ -237,18 +237,19 @@ fn repairs_in(outcome: Outcome) -> List<Repair> {
   if outcome is :repaired(repairs) { repairs } else { [] }
 }
 
-// This is enough for every repair up to `max_cost`, even with no merging.
-const ample = 20_000
+// This is enough for every repair up to `max_cost`, even with no merging. Each earlier token is
+// another place to start from.
+fn Case.ample(self) -> Size { 20_000 + 5000 * @earlier }
 
 // The repairs that a search returns, up to the cost that the model looks at.
 fn Case.found(self, fingerprints: Fingerprints) -> List<Repair> {
-  repairs_in(@run([ample], fingerprints)).filter(repair => repair.cost <= @max_cost)
+  repairs_in(@run([@ample()], fingerprints)).filter(repair => repair.cost <= @max_cost)
 }
 
 test "the repairs are the model's best, with or without merging" (seed: u64) {
   case = each_case(seed)
   expected = case.expected()
-  outcome = case.run([ample], each(Fingerprints.exact, :absent))
+  outcome = case.run([case.ample()], each(Fingerprints.exact, :absent))
   found = repairs_in(outcome).filter(repair => repair.cost <= case.max_cost)
   expect found == expected.first_items(case.options.max_repairs)
   expect repairs_in(outcome).size <= case.options.max_repairs
@@ -262,7 +263,7 @@ test "merging changes neither the repairs nor their order" (seed: u64) {
 // How many tokens a search feeds, or none if it doesn't finish.
 fn Case.feeds(self, fingerprints: Fingerprints) -> Int? {
   var fake = @parser(fingerprints), search = @search()
-  _ = with Parser = edit fake { search.run(origin, ample, () => false) }
+  _ = with Parser = edit fake { search.run(origin, @ample(), () => false) }
   if search.is_finished() { fake.feeds } else { none }
 }
 
@@ -299,7 +300,7 @@ test "multiplying all the costs changes nothing else" (seed: u64) {
 test "a search that's run a little at a time ends the same way" (seed: u64, budget: u8) {
   case = each_case(seed)
   if case.expected().is_empty() { return }
-  expect case.run(List.filled(ample, 1 + budget % 8)) == case.run([ample])
+  expect case.run(List.filled(case.ample(), 1 + budget % 8)) == case.run([case.ample()])
 }
 
 // What a whole search proposes, if it's canceled after each of these numbers of steps in turn.
@@ -384,7 +385,7 @@ fn Case.keeping(self, count: Size) -> Case {
 // The first repair of a search that finishes, if it has one.
 fn Case.best(self) -> Repair? {
   var fake = @parser(), search = @search()
-  outcome = with Parser = edit fake { search.run(origin, ample, () => false) }
+  outcome = with Parser = edit fake { search.run(origin, @ample(), () => false) }
   if search.is_finished() { repairs_in(outcome).first() } else { none }
 }
 
