@@ -1,6 +1,6 @@
 //! Puts syntax errors and their repairs into words.
 use crate::{lexer::Kind, lexer::Token, recovery::SyntaxError};
-use stet_repair::{Outcome, Step};
+use stet_repair::{Outcome, Repair, Step};
 
 /// An error, and a line for each suggestion.
 pub fn describe(error: &SyntaxError, tokens: &[Token]) -> String {
@@ -10,8 +10,9 @@ pub fn describe(error: &SyntaxError, tokens: &[Token]) -> String {
         None => "unexpected end of file".to_string(),
     }];
     match &error.outcome {
-        Outcome::Repaired(repairs) => lines
-            .extend(repairs.iter().map(|repair| format!("try: {}", edits(&repair.steps, rest)))),
+        Outcome::Repaired(repairs) => {
+            lines.extend(repairs.iter().map(|repair| suggestion(repair, error.position, tokens)))
+        }
         Outcome::OutOfBudget(Some(at)) if *at < rest.len() => lines.push(format!(
             "no repair found, so skipping to {}:{}",
             rest[*at].line, rest[*at].column
@@ -19,6 +20,15 @@ pub fn describe(error: &SyntaxError, tokens: &[Token]) -> String {
         _ => lines.push("no repair found, so the rest isn't checked".to_string()),
     }
     lines.join("\n  ")
+}
+
+fn suggestion(repair: &Repair, position: usize, tokens: &[Token]) -> String {
+    let rest = &tokens[position - repair.back..];
+    let edits = edits(&repair.steps, rest);
+    match repair.back {
+        0 => format!("try: {edits}"),
+        _ => format!("try: at {}:{}, {edits}", rest[0].line, rest[0].column),
+    }
 }
 
 fn edits(steps: &[Step], mut rest: &[Token]) -> String {

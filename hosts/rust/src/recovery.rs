@@ -22,32 +22,93 @@ pub fn costs() -> [TokenCosts; Kind::ALL.len()] {
 }
 
 /// The budget counts tokens and not time, and a deeply nested state is slow to copy.
-const TIME_PER_ERROR: Duration = Duration::from_secs(10);
+const TIME_PER_SEARCH: Duration = Duration::from_secs(10);
 
-/// `budget` is for each error.
+/// How many tokens before the rejected one a repair may start.
+const LOOK_BACK: usize = 20;
+
+/// `budget` is for each search.
 pub fn find_errors(tokens: &[Token], budget: usize) -> Result<Vec<SyntaxError>, Box<dyn Error>> {
     let numbers: Vec<u32> = tokens.iter().map(|token| token.kind as u32).collect();
-    let (mut state, mut next, mut errors) = (State::start(), 0, Vec::new());
-    while next <= tokens.len() {
-        if state.feed(tokens.get(next).map(|token| token.kind)) {
-            next += 1;
-            continue;
+    let mut errors = Vec::new();
+
+    // Looking back needs an older state, and a copy at every token would be slow in deep nesting.
+    // So a second parser waits after the last edit or skip, and catches up when there's an error.
+    let mut behind = Cursor { tokens, state: State::start(), next: 0 };
+    while let Some(failed) = behind.clone().parse_to_error() {
+        let position = failed.next;
+        behind.catch_up(position.saturating_sub(LOOK_BACK));
+        let (earlier, rest) = (&numbers[behind.next..position], &numbers[position..]);
+        let mut outcome = search(&behind.state, earlier, rest, budget)?;
+        if !earlier.is_empty() && matches!(outcome, Outcome::OutOfBudget(_) | Outcome::Canceled) {
+            outcome = search(&failed.state, &[], rest, budget)?;
         }
 
-        let mut search = Search::new(&numbers[next..], &costs(), &Options::default())?;
-        let started = Instant::now();
-        let is_late = || Ok(started.elapsed() > TIME_PER_ERROR);
-        let outcome = search.run(Copies::ORIGIN, budget, is_late, &mut Copies::of(&state))?;
-        let consumed = match &outcome {
-            Outcome::Repaired(repairs) => Some(apply(&repairs[0].steps, &mut state)),
-            Outcome::OutOfBudget(resume_at) => *resume_at,
-            Outcome::NoRepair | Outcome::Canceled => None,
-        };
-        errors.push(SyntaxError { position: next, outcome });
-        let Some(consumed) = consumed else { break };
-        next += consumed;
+        let can_go_on = behind.recover(position, &outcome);
+        errors.push(SyntaxError { position, outcome });
+        if !can_go_on {
+            break;
+        }
     }
     Ok(errors)
+}
+
+/// `state` is from before the first of the `earlier` tokens.
+fn search(
+    state: &State,
+    earlier: &[u32],
+    rest: &[u32],
+    budget: usize,
+) -> Result<Outcome, Box<dyn Error>> {
+    let mut search = Search::looking_back(earlier, rest, &costs(), &Options::default())?;
+    let started = Instant::now();
+    let is_late = || Ok(started.elapsed() > TIME_PER_SEARCH);
+    Ok(search.run(Copies::ORIGIN, budget, is_late, &mut Copies::of(state))?)
+}
+
+/// A parser, and the index of the token that it's to be given next.
+#[derive(Clone)]
+struct Cursor<'a> {
+    tokens: &'a [Token<'a>],
+    state: State,
+    next: usize,
+}
+
+impl Cursor<'_> {
+    /// Stops before the token that's rejected, or returns `None` if the file is finished.
+    fn parse_to_error(mut self) -> Option<Self> {
+        while self.next <= self.tokens.len() {
+            if !self.state.feed(self.tokens.get(self.next).map(|token| token.kind)) {
+                return Some(self);
+            }
+            self.next += 1;
+        }
+        None
+    }
+
+    /// Parses as far as `position`, unless it's there already. There's no error on the way.
+    fn catch_up(&mut self, position: usize) {
+        while self.next < position {
+            assert!(self.state.feed(Some(self.tokens[self.next].kind)), "it was accepted before");
+            self.next += 1;
+        }
+    }
+
+    /// Makes the first repair, or the skip, for the error at `position`, if there is one.
+    fn recover(&mut self, position: usize, outcome: &Outcome) -> bool {
+        match outcome {
+            Outcome::Repaired(repairs) => {
+                self.catch_up(position - repairs[0].back);
+                self.next += apply(&repairs[0].steps, &mut self.state);
+            }
+            Outcome::OutOfBudget(Some(skip)) => {
+                self.catch_up(position);
+                self.next += skip;
+            }
+            Outcome::OutOfBudget(None) | Outcome::NoRepair | Outcome::Canceled => return false,
+        }
+        true
+    }
 }
 
 /// Takes a repair's steps, and returns how many tokens of the input they used.

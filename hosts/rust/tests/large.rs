@@ -1,4 +1,5 @@
 //! Inputs of a million tokens, and searches that go deep.
+use std::time::{Duration, Instant};
 use stet_repair::{stet, Options, Outcome, Search, Step, TokenCosts};
 use tiny::{
     check, copies::Copies, grammar::State, lexer::lex, lexer::Kind, recovery::costs, BUDGET,
@@ -7,8 +8,22 @@ use tiny::{
 #[test]
 fn a_million_tokens_with_a_thousand_errors() {
     let block = "let x = f(a + 1, b) * 2;\n".repeat(71) + "let x = f(a + 1, b * 2;\n";
-    let expected = (1..=1000).map(|n| format!("{}:23: unexpected `;`\n  try: insert `)`", n * 72));
+    let expected = (1..=1000).map(|n| n * 72).map(|line| {
+        format!("{line}:23: unexpected `;`\n  try: insert `)`\n  try: at {line}:20, insert `)`")
+    });
     assert_eq!(check(&block.repeat(1000), BUDGET).unwrap(), expected.collect::<Vec<_>>());
+}
+
+#[test]
+fn a_correct_file_nested_a_million_deep_takes_no_longer_than_a_flat_one() {
+    let time = |source: String| {
+        let started = Instant::now();
+        assert!(check(&source, BUDGET).unwrap().is_empty());
+        started.elapsed()
+    };
+    let flat = time("while x { }".repeat(1_000_000));
+    let nested = time("while x { ".repeat(1_000_000) + &"}".repeat(1_000_000));
+    assert!(nested < 5 * flat + Duration::from_secs(2), "{nested:?} against {flat:?}");
 }
 
 #[test]

@@ -15,12 +15,15 @@ fn the_command_reports_every_mistake_in_the_sample() {
   try: insert `;`
 2:31: unexpected `;`
   try: insert `)`
+  try: at 2:23, insert `)`
+  try: at 2:19, insert `)`
 4:15: unexpected `area`
   try: insert `,`
   try: insert `+`
   try: insert `*`
 5:7: unexpected `=`
   try: insert a name
+  try: at 5:3, insert `}`, keep `let`, insert a name
 unexpected end of file
   try: insert `}`
 ";
@@ -62,4 +65,55 @@ fn checking_resumes_after_a_stretch_that_is_too_costly_to_repair() {
 fn checking_stops_if_there_is_nowhere_to_resume() {
     let expected = ["unexpected end of file\n  no repair found, so the rest isn't checked"];
     assert_eq!(check("f((((1", 10).unwrap(), expected);
+}
+
+#[test]
+fn a_slip_that_is_noticed_late_is_repaired_where_it_was_made() {
+    assert_eq!(
+        messages("f(a); x = 1; g(b);"),
+        ["1:9: unexpected `=`\n  try: at 1:7, insert `let`"]
+    );
+}
+
+#[test]
+fn a_slip_is_found_twenty_tokens_back_and_no_further() {
+    assert_eq!(
+        messages("f(a, b, c, d, e, g, h, i, j) { f(); }"),
+        ["1:30: unexpected `{`\n  try: at 1:1, insert `while`\n  try: insert `;`, delete `{`"]
+    );
+    assert_eq!(
+        messages("f(a, b, c, d, e, g, h, i(j)) { f(); }"),
+        [
+            "1:30: unexpected `{`\n  try: insert `;`, delete `{`",
+            "1:37: unexpected `}`\n  try: delete `}`"
+        ]
+    );
+}
+
+#[test]
+fn checking_goes_on_from_a_repair_that_starts_earlier() {
+    // The last `}` is only right if the `while` was inserted.
+    let expected = [
+        "1:6: unexpected `<`\n  try: at 1:1, insert `while`",
+        "1:17: unexpected `$`\n  try: delete `$`",
+    ];
+    assert_eq!(messages("f(a) < 2 { g(); $ i(); }"), expected);
+}
+
+#[test]
+fn looking_back_stops_at_the_last_edit_or_skip() {
+    // `(` could also go before the `1`, if that were looked at.
+    let last = |source: &str| messages(source).pop().unwrap();
+    let expected = "2:6: unexpected `)`\n  try: delete `)`\n  try: at 2:5, insert `(`";
+    for gap in [1, 50] {
+        let source = format!("let x = 1 + {}\n2 + 3);", "$".repeat(gap));
+        assert_eq!(last(&source), format!("{expected}\n  try: at 2:1, insert `(`"));
+    }
+}
+
+#[test]
+fn a_search_that_uses_up_its_budget_looking_back_is_made_again_without() {
+    let source = "let x = a + b + c + d + e + g + ((((1;";
+    let expected = format!("1:38: unexpected `;`\n  try: {}", ["insert `)`"; 4].join(", "));
+    assert_eq!(check(source, 5_000).unwrap(), [expected]);
 }
