@@ -1,5 +1,6 @@
 //! Puts syntax errors and their repairs into words.
 use crate::{lexer::Kind, lexer::Token, recovery::SyntaxError};
+use std::collections::HashSet;
 use stet_repair::{Outcome, Repair, Step};
 
 /// An error, and a line for each suggestion.
@@ -11,7 +12,8 @@ pub fn describe(error: &SyntaxError, tokens: &[Token]) -> String {
     }];
     match &error.outcome {
         Outcome::Repaired(repairs) => {
-            lines.extend(repairs.iter().map(|repair| suggestion(repair, error.position, tokens)))
+            let shown = distinct(repairs, error.position, tokens);
+            lines.extend(shown.into_iter().map(|repair| suggestion(repair, error.position, tokens)))
         }
         Outcome::OutOfBudget(Some(at)) if *at < rest.len() => lines.push(format!(
             "no repair found, so skipping to {}:{}",
@@ -20,6 +22,39 @@ pub fn describe(error: &SyntaxError, tokens: &[Token]) -> String {
         _ => lines.push("no repair found, so the rest isn't checked".to_string()),
     }
     lines.join("\n  ")
+}
+
+/// Leaves out each repair that gives the same text as one before it.
+fn distinct<'a>(repairs: &'a [Repair], position: usize, tokens: &[Token]) -> Vec<&'a Repair> {
+    // No repair changes anything outside this part of the file.
+    let back = repairs.iter().map(|repair| repair.back).fold(0, usize::max);
+    let ahead = repairs.iter().map(|repair| repair.steps.len()).fold(0, usize::max);
+    let nearby = &tokens[position - back..tokens.len().min(position + ahead)];
+
+    let mut seen = HashSet::new();
+    repairs
+        .iter()
+        .filter(|each| seen.insert(edited(nearby, back - each.back, &each.steps)))
+        .collect()
+}
+
+/// The kind and text of each token, after steps that begin at `start`. An inserted name or number
+/// has no text, so it differs from any that was written.
+fn edited<'a>(tokens: &[Token<'a>], start: usize, steps: &[Step]) -> Vec<(Kind, Option<&'a str>)> {
+    let mut written = tokens.iter().map(|token| (token.kind, Some(token.text)));
+    let mut result: Vec<_> = written.by_ref().take(start).collect();
+    for step in steps {
+        match *step {
+            Step::Insert(token) => {
+                let kind = Kind::from_number(token);
+                result.push((kind, kind.spelling()));
+            }
+            Step::Delete(_) => _ = written.next(),
+            Step::Advance(_) => result.extend(written.next()),
+        }
+    }
+    result.extend(written);
+    result
 }
 
 fn suggestion(repair: &Repair, position: usize, tokens: &[Token]) -> String {

@@ -117,3 +117,19 @@ fn a_search_that_uses_up_its_budget_looking_back_is_made_again_without() {
     let expected = format!("1:38: unexpected `;`\n  try: {}", ["insert `)`"; 4].join(", "));
     assert_eq!(check(source, 5_000).unwrap(), [expected]);
 }
+
+#[test]
+fn a_suggestion_that_gives_the_same_text_is_left_out_and_not_replaced() {
+    let expected = "1:5: unexpected `)`\n  try: delete `)`\n  try: at 1:4, insert `(`";
+    assert_eq!(messages("f(a));"), [expected]);
+
+    // The best three each insert `)` among the others. Deleting a `(` would be next.
+    assert_eq!(messages("let x = (((1)\n );"), ["2:3: unexpected `;`\n  try: insert `)`"]);
+}
+
+#[test]
+fn suggestions_that_leave_different_names_are_both_shown() {
+    let expected = "1:7: unexpected `b`\n  try: delete `b`\n  try: at 1:5, delete `a`";
+    assert_eq!(messages("let a b = 1;"), [expected]);
+    assert_eq!(messages("let a a = 1;"), ["1:7: unexpected `a`\n  try: delete `a`"]);
+}
