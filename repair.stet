@@ -78,8 +78,12 @@ export fn Search.looking_back(
     result.input == Input { tokens: earlier + tokens, failure: earlier.size, costs, options }
   }
 
-  all = earlier + tokens
-  if all.find_where(token => token >= costs.size) is some(position) {
+  // This is most of the time for a long file with many errors. `earlier + tokens` is slower, and so
+  // is comparing each token with a wider number.
+  var all = copy earlier
+  all.extend(tokens)
+  if u32.of(costs.size) is some(kinds)
+      and all.find_where(token => token >= kinds) is some(position) {
     fail UnknownToken { position, token: all[position] }
   }
 
