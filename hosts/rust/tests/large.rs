@@ -53,6 +53,31 @@ fn a_repair_of_a_thousand_steps_is_found_a_little_at_a_time() {
     assert!(outcomes.len() > 10 && outcomes.iter().all(|each| *each == Outcome::OutOfBudget(None)));
 }
 
+/// Runs a search once, at the first token of `rest`, looking back at the whole of `earlier`.
+fn looking_back(earlier: &str, rest: &str, budget: usize) -> Outcome {
+    let numbers = |text| lex(text).iter().map(|token| token.kind as u32).collect::<Vec<_>>();
+    let mut search =
+        Search::looking_back(&numbers(earlier), &numbers(rest), &costs(), &Options::default())
+            .unwrap();
+    search.run(Copies::ORIGIN, budget, || Ok(false), &mut Copies::of(&State::start())).unwrap()
+}
+
+#[test]
+fn the_nearest_repairs_are_found_when_looking_back_a_million_tokens() {
+    // Every move feeds a million tokens, so this budget is for about six.
+    let earlier = "f();".repeat(250_000) + "f(a)";
+    let Outcome::Repaired(repairs) = looking_back(&earlier, ");", 7_000_000) else {
+        panic!("there are repairs")
+    };
+    assert_eq!(repairs.iter().map(|repair| repair.back).collect::<Vec<_>>(), [0, 1, 1]);
+}
+
+#[test]
+fn a_million_earlier_tokens_are_not_fed_again_for_each_place_to_resume() {
+    let outcome = looking_back(&"f();".repeat(250_000), &"$".repeat(1_000_000), BUDGET);
+    assert_eq!(outcome, Outcome::OutOfBudget(Some(1_000_000)));
+}
+
 #[test]
 fn the_largest_settings_work_and_impossible_ones_are_refused() {
     let most = 1 << 56;

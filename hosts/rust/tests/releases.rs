@@ -5,7 +5,7 @@ use std::panic::{catch_unwind, AssertUnwindSafe};
 use std::sync::atomic::{AtomicBool, Ordering};
 use std::{sync::mpsc, thread};
 use stet_repair::stet::{BoxError, Error, ErrorKind, Limits};
-use stet_repair::{Options, Outcome, Parser, Search};
+use stet_repair::{InconsistentParser, Options, Outcome, Parser, Search};
 use tiny::{grammar::State, lexer::lex, lexer::Kind, recovery::costs};
 
 const ORIGIN: u64 = 0;
@@ -72,11 +72,13 @@ impl Parser for Audit {
     }
 }
 
-/// A search at the first error in `source`, and the parser for it.
-fn at_error(source: &str) -> (Search, Audit) {
-    let (tokens, mut state) = (lex(source), State::start());
-    let rest = tokens.iter().skip_while(|token| state.feed(Some(token.kind)));
-    let numbers: Vec<u32> = rest.map(|token| token.kind as u32).collect();
+/// A search that looks `back` tokens back from the first error in `source`, and the parser for it.
+fn at_error(source: &str, back: usize) -> (Search, Audit) {
+    let (tokens, mut ahead, mut state) = (lex(source), State::start(), State::start());
+    let first = tokens.iter().take_while(|token| ahead.feed(Some(token.kind))).count() - back;
+    assert!(tokens[..first].iter().all(|token| state.feed(Some(token.kind))));
+    let numbers: Vec<u32> = tokens[first..].iter().map(|token| token.kind as u32).collect();
+    let (earlier, rest) = numbers.split_at(back);
     let audit = Audit {
         live: HashMap::from([(ORIGIN, state)]),
         copies: 0,
@@ -86,21 +88,26 @@ fn at_error(source: &str) -> (Search, Audit) {
         failing: 0..0,
         panics: false,
     };
-    (Search::new(&numbers, &costs(), &Options::default()).unwrap(), audit)
+    (Search::looking_back(earlier, rest, &costs(), &Options::default()).unwrap(), audit)
 }
 
-/// One run that finds repairs, and one that ends with a place to resume.
-const RUNS: [(&str, usize); 2] = [("f((1 2;", 10_000), ("f(); $ $ $ g();", 30)];
+/// Runs that find repairs or end with a place to resume, each with and without looking back.
+const RUNS: [(&str, usize, usize); 4] = [
+    ("f((1 2;", 0, 10_000),
+    ("f(); $ $ $ g();", 0, 30),
+    ("f(); x = 1;", 3, 10_000),
+    ("f(); $ $ $ g();", 4, 30),
+];
 
 /// Fails each callback in turn, along with the `count - 1` that follow it.
 fn fail_each_callback(count: usize) {
-    for (source, budget) in RUNS {
-        let (mut search, mut whole) = at_error(source);
+    for (source, back, budget) in RUNS {
+        let (mut search, mut whole) = at_error(source, back);
         search.run(ORIGIN, budget, || Ok(false), &mut whole).unwrap();
         whole.assert_balanced();
 
         for (first, panics) in (0..whole.calls.get()).flat_map(|at| [(at, false), (at, true)]) {
-            let (mut search, mut audit) = at_error(source);
+            let (mut search, mut audit) = at_error(source, back);
             (audit.failing, audit.panics) = (first..first + count, panics);
             let run = || search.run(ORIGIN, budget, || Ok(false), &mut audit);
             match catch_unwind(AssertUnwindSafe(run)) {
@@ -124,12 +131,12 @@ fn when_the_releases_after_a_failure_fail_too() {
 
 #[test]
 fn a_search_is_lost_once_a_callback_fails_and_a_new_one_works() {
-    for (source, budget) in RUNS {
-        let (mut search, mut whole) = at_error(source);
+    for (source, back, budget) in RUNS {
+        let (mut search, mut whole) = at_error(source, back);
         let expected = search.run(ORIGIN, budget, || Ok(false), &mut whole).unwrap();
 
         for (first, panics) in (0..whole.calls.get()).flat_map(|at| [(at, false), (at, true)]) {
-            let (mut search, mut audit) = at_error(source);
+            let (mut search, mut audit) = at_error(source, back);
             (audit.failing, audit.panics) = (first..first + 1, panics);
             let run = || search.run(ORIGIN, budget, || Ok(false), &mut audit);
             assert!(!matches!(catch_unwind(AssertUnwindSafe(run)), Ok(Ok(_))));
@@ -140,7 +147,7 @@ fn a_search_is_lost_once_a_callback_fails_and_a_new_one_works() {
             assert_eq!(search.is_finished().unwrap_err().kind, ErrorKind::HandleClosed);
             assert_eq!(audit.calls.get(), calls);
 
-            let (mut new, _) = at_error(source);
+            let (mut new, _) = at_error(source, back);
             assert_eq!(new.run(ORIGIN, budget, || Ok(false), &mut audit).unwrap(), expected);
             audit.assert_balanced();
         }
@@ -149,9 +156,9 @@ fn a_search_is_lost_once_a_callback_fails_and_a_new_one_works() {
 
 #[test]
 fn after_a_cancellation_at_any_point() {
-    for (source, budget) in RUNS {
+    for (source, back, budget) in RUNS {
         for cancel_at in 1.. {
-            let ((mut search, mut audit), mut asked) = (at_error(source), 0);
+            let ((mut search, mut audit), mut asked) = (at_error(source, back), 0);
             let is_canceled = || {
                 asked += 1;
                 Ok(asked == cancel_at)
@@ -166,9 +173,22 @@ fn after_a_cancellation_at_any_point() {
     }
 }
 
+#[test]
+fn after_an_earlier_token_is_rejected() {
+    for budget in [0, 100_000] {
+        let (_, mut audit) = at_error("$", 0);
+        let earlier = [Kind::Let as u32; 2];
+        let mut search =
+            Search::looking_back(&earlier, &[], &costs(), &Options::default()).unwrap();
+        let result = search.run(ORIGIN, budget, || Ok(false), &mut audit);
+        assert!(matches!(result, Err(Error::Failed(InconsistentParser {}))));
+        audit.assert_balanced();
+    }
+}
+
 /// A run that's mostly asked about cancellation while it holds one or two copies.
 fn far_reaching() -> (Search, Audit) {
-    at_error(&format!("let x = 1 2{};", " + 3".repeat(100)))
+    at_error(&format!("let x = 1 2{};", " + 3".repeat(100)), 0)
 }
 
 #[test]
@@ -216,7 +236,7 @@ fn when_a_cancellation_fails_or_panics_or_the_releases_after_it_do() {
 }
 
 fn hopeless() -> (Search, Audit) {
-    at_error(&format!("f{}", "(".repeat(100)))
+    at_error(&format!("f{}", "(".repeat(100)), 0)
 }
 
 #[test]
