@@ -192,6 +192,9 @@ fn Search.find_place_to_resume(
 ) -> Size? {
   claim copies_are_released()
 
+  // Nothing more is fed to `at_failure`, since `can_resume` only feeds a fork of it.
+  claim never uses Parser.feed except [copy_at_failure, can_resume]
+
   // Every position is tried on a fork of one copy, so the earlier tokens are only fed once.
   at_failure = copy_at_failure(state, @input, () => watch.step(is_canceled))
   place = @skip_until_parsed(at_failure, edit watch, is_canceled) catch e {

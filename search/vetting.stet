@@ -76,6 +76,14 @@ spec fn required_tokens(input: Input, start: Int) -> [Token?] {
   tokens_between(input.tokens, start, stop)
 }
 
+// A parser that gets to `stop` has had the input up to any nearer position on the way.
+proof fn runs_on(tokens: [Token], given: [Token?], start: Int, nearer: Int, stop: Int) {
+  require start <= nearer <= stop
+  claim (given + tokens_between(tokens, start, nearer)).is_prefix_of(
+    given + tokens_between(tokens, start, stop)
+  )
+}
+
 // Replays the path on a new copy of `origin`, and returns none unless it repairs the error.
 pub fn vet(origin: StateId, input: Input, path: Path, pace: fn() fails Canceled) -> Repair? {
   // One copy of `origin` is fed, up to its first rejection.
@@ -133,6 +141,10 @@ pub fn vet(origin: StateId, input: Input, path: Path, pace: fn() fails Canceled)
   scratch.release()
 
   if stop < target { return none }
+
+  prove accepted_tokens() == given + tokens_between(input.tokens, after, stop)
+  prove required_tokens(input, after) == tokens_between(input.tokens, after, target)
+  proof runs_on(input.tokens, given, after, target, stop)
   cost = path.steps.sum(step => step.cost(input.costs))
   Repair { back, steps: path.steps, cost, reach: min(stop, input.horizon()) - input.failure }
 }
