@@ -212,6 +212,8 @@ fn Explorer.try_insertions(
   while next < @insertions.size and @insertions[next].cost == @insertions[first].cost {
     invariant Parser.feed.calls.size == @work - old @work
     invariant copies_are_released()
+
+    // After the first insertion, the loop only goes on while there's budget left.
     invariant Parser.copy_state never called or @work < work_limit
 
     token = @insertions[next].token
