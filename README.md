@@ -1,6 +1,6 @@
 # repair
 
-A library that finds the smallest repairs for a syntax error, for a parser written in Rust. Your parser keeps its grammar, and offers a few callbacks. From the point of failure, the library tries insertions, deletions and ordinary advances in order of cost, and merges searches that reach the same state. It returns a few ranked repairs, or a place to resume if its budget runs out.
+A library that finds the smallest repairs for a syntax error, for a parser written in Rust. Your parser keeps its grammar, and offers a few callbacks. From the point of failure, or from some tokens before it, the library tries insertions, deletions and ordinary advances in order of cost, and merges searches that reach the same state. It returns a few ranked repairs, or a place to resume if its budget runs out.
 
 ## Try it
 hosts/rust/ is a syntax checker for a tiny language. Its src/copies.rs and src/recovery.rs are the parts to copy.
@@ -14,12 +14,15 @@ cargo run --quiet --manifest-path hosts/rust/Cargo.toml -- hosts/rust/samples/mi
   try: insert `;`
 2:31: unexpected `;`
   try: insert `)`
+  try: at 2:23, insert `)`
+  try: at 2:19, insert `)`
 4:15: unexpected `area`
   try: insert `,`
   try: insert `+`
   try: insert `*`
 5:7: unexpected `=`
   try: insert a name
+  try: at 5:3, insert `}`, keep `let`, insert a name
 unexpected end of file
   try: insert `}`
 ```
@@ -81,6 +84,19 @@ fn main() -> Result<(), Box<dyn std::error::Error>> {
         Outcome::OutOfBudget(Some(skip)) => println!("skip {skip} tokens, and parse on"),
         Outcome::OutOfBudget(None) | Outcome::NoRepair | Outcome::Canceled => println!("give up"),
     }
+
+    // To look back, give the tokens before the rejected one too, and the state from before those.
+    // Here "(()" ended too soon, and state 0 is the one from before the first "(".
+    let (earlier, rest) = ([OPEN, OPEN, CLOSE], []);
+    let mut search = Search::looking_back(&earlier, &rest, &costs, &Options::default())?;
+    let Outcome::Repaired(repairs) = search.run(0, 100_000, is_canceled, &mut parser)? else {
+        panic!("there are repairs")
+    };
+
+    // To make a repair, parse all but the last `back` of the earlier tokens, and take its steps.
+    let starts: Vec<_> = repairs.iter().map(|repair| (repair.back, &repair.steps[0])).collect();
+    let (close, unopen) = (Step::Insert(CLOSE), Step::Delete(OPEN));
+    assert_eq!(starts, [(0, &close), (1, &close), (2, &unopen)]);
     Ok(())
 }
 ```
@@ -94,19 +110,36 @@ fn main() -> Result<(), Box<dyn std::error::Error>> {
 
 For no limit, set a count or the budget to `1 << 56`. Anything larger, such as `usize::MAX`, is refused.
 
-- **Ranking.** Cheaper repairs come first, and then those that get further. Positions count from the token that was rejected.
-- **The budget** is how many tokens the search may feed or delete. The edit that uses it up is seen through, as far as the `lookahead` or the `required` tokens. Checking the repairs comes on top, which replays each of them that far, and so does finding a place to resume, which feeds at most `required` tokens for each position that it tries. So with large options a run can feed far more than its budget. For a limit on time, test a deadline in `is_canceled`.
+- **Ranking.** Cheaper repairs come first, then those that get further, and then those that start nearer the rejected token. A `reach` and a place to resume count from that token.
+- **The budget** is how many tokens the search may feed or delete. The edit that uses it up is seen through, as far as the `lookahead` or the `required` tokens. Checking the repairs comes on top, which replays each of them that far, and so does finding a place to resume, which feeds any earlier tokens once, and at most `required` tokens for each position that it tries. So with large options a run can feed far more than its budget. For a limit on time, test a deadline in `is_canceled`.
 - **Canceling.** `is_canceled` is asked at least once for every 64 tokens that are fed, whatever they're fed for, and also while repairs are listed. Once it says yes, the run only releases its copies and returns `Canceled`, and the search isn't finished.
-- **Carrying on.** Until `search.is_finished()`, you can run it again from an equal state, even after a cancellation, and it continues where it stopped. No copy is kept between runs, so a replay or a look ahead that was interrupted starts over. Every run also checks all of its repairs again, which is about 750 tokens with the default options. Runs that are all canceled sooner than that takes may never finish, so to work a little at a time, use a small budget.
+- **Carrying on.** Until `search.is_finished()`, you can run it again from an equal state, even after a cancellation, and it continues where it stopped. No copy is kept between runs, so a replay or a look ahead that was interrupted starts over. Every run also checks all of its repairs again, which is about 750 tokens with the default options, and the earlier tokens once more for each repair. Runs that are all canceled sooner than that takes may never finish, so to work a little at a time, use a small budget.
 - **Errors end a search.** If a callback returns an error or panics, or a limit that you set with `stet::Limits` stops the run, the `Search` is lost. Later calls on it fail with `ErrorKind::HandleClosed` ("the handle was lost"), so start again with `Search::new`. That goes for `is_canceled` too, so stop a run with `Ok(true)` and not with an error. After `InconsistentParser`, every later run fails the same way.
 - **Copies.** At most two are alive at once, and none after `run` ends, even if a callback returns an error or panics.
 - **Don't build with `--cancelable`.** That adds `time` and `stop_when` to `stet::Limits`, and a run that they stop can leave one copy unreleased. Test your deadline or your flag in `is_canceled`, which never does.
 - **Fingerprints.** If two different states have the same one, repairs may be missed, or the run may fail with `InconsistentParser`. You won't be given one that doesn't work.
-- **Speed.** With the sample checker, using up a budget of 100,000 takes about 20 ms, and more if the state is deep. A million tokens with a thousand errors take 0.4 s. `Search::new` copies the rest of the input, so the same file with ten thousand errors takes 3 s. Each run goes over all the ties that were found so far, so a thousand short runs over half a million unmerged ties take 13 s.
+- **Speed.** With the sample checker, using up a budget of 100,000 takes about 20 ms, and more if the state is deep. A million tokens with a thousand errors take 0.6 s, and with ten thousand 9 s. Without looking back, those would take 0.4 s and 3 s, mostly because each search copies the rest of the input. Each run goes over all the ties that were found so far, so a thousand short runs over half a million unmerged ties take 13 s.
+
+## Look back
+A parser often notices a slip late. In `x = 1;` the `let` is missing, but it's `=` that's rejected. `Search::looking_back` takes any number of earlier tokens, as in the example above, and each repair's `back` says how many tokens before the rejected one its steps begin.
+
+- **Keep an older state.** Run the search with your state from before the first earlier token. If the parser rejects one of them from there, the run fails with `InconsistentParser`. You needn't copy your state at every token: hosts/rust/src/recovery.rs has a second parser that waits behind, and catches up when there's an error.
+- **A place to resume** is still for the state just before the rejected token.
+- **It costs budget.** Each earlier token is another place to edit, and each move feeds the earlier tokens again up to its own place, so the work grows with the square of their number. About 20 is a good start. The table has the tokens fed and the time for a whole search with the sample checker's parser.
+
+| Earlier tokens | One `)` is missing | Four are missing |
+|-|-|-|
+| 0 | 500, in 0.2 ms | 700, in 0.2 ms |
+| 20 | 1,700, in 0.3 ms | 25,000, in 5 ms |
+| 100 | 10,000, in 1 ms | 350,000, in 35 ms |
+| 1,000 | 770,000, in 50 ms | over 10 million |
+
+- **A budget that was enough may not be now.** Every cheaper edit is tried at every place before a costlier one, though the nearest places go first. After `OutOfBudget` you can search again with `Search::new`, as the sample checker does.
+- **Even the smallest budget feeds them all,** once to start the search and once to find a place to resume. A million take 0.3 s and under 300 MB, and `is_canceled` isn't asked for about 0.1 s of that.
 
 ## How far you can trust it
 **Checked on every call.** It's proved that these checks can't be skipped, but only tested that the search passes them.
-- Each repair is replayed on a fresh copy of your state. `run` returns it only if its steps fit the input, and that copy accepted them and then the required tokens or the end of the input. The same goes for a place to resume.
+- Each repair is replayed on a fresh copy of your state. `run` returns it only if its steps fit the input, and that copy accepted the earlier tokens before its start, its steps, any tokens left before the rejected one, and then the required tokens or the end of the input. A place to resume is tried in the same way, after all of the earlier tokens.
 - No repair inserts a token whose `insert` is `None`. The run would abort first.
 
 **Proved.** The proofs are about one call of `run`, and take your callbacks' answers as they come.
@@ -115,12 +148,13 @@ For no limit, set a count or the budget to `1 << 56`. Anything larger, such as `
 - There are at most `max_repairs` repairs.
 - When `run` returns an outcome, including `Canceled`, or fails with `InconsistentParser`, each id has been released exactly as often as `copy_state` returned it.
 - An id is only fed, fingerprinted, copied or released after `copy_state` has returned it, and before it's released. The one exception is that your own state is copied. The proof stops at the releases that clean up after an abort.
-- Every token that's fed while searching counts toward the budget, including those that measure a reach. Once they add up to it, no new move begins. A move is one deletion, or insertions of one cost at one place, with the parsing that follows.
+- Every token that's fed while searching counts toward the budget, including earlier ones and those that measure a reach. Once they add up to it, no new move begins. A move is one deletion, or insertions of one cost at one place, with the parsing before and after. The first move only parses, through all of the earlier tokens.
 - Two paths are merged only if they're at the same place, and all 64 bits of the fingerprints that were recorded for them are equal. That the search records the right places and fingerprints is only tested.
 - After `Canceled` or `OutOfBudget` the search isn't finished, and after `NoRepair` it is.
 
 **Only tested.** A search that never found anything would satisfy the proofs.
-- The search finds the best repairs, in the same order with or without merging, `NoRepair` is right, and the place to resume is the first that works. These are compared with a model that tries every sequence of steps, on random grammars: up to a cost of 4 on short inputs, and up to 2 on inputs of up to 400 tokens, with up to 10 required. Examples cover larger costs, counts and distances.
+- The search finds the best repairs, in the same order with or without merging, `NoRepair` is right, and the place to resume is the first that works. These are compared with a model that tries every sequence of steps, on random grammars: up to a cost of 4 on short inputs, and up to 2 on inputs of up to 400 tokens, with up to 10 required. Looking back is compared up to a cost of 3 with 5 earlier tokens, and up to 2 with 24. Examples cover larger costs, counts and distances.
+- When both searches finish, looking back never makes the first repair costlier, or get less far at the same cost. An earlier token that's rejected always fails the run.
 - Merging never makes a whole search feed more, and nothing costlier is tried once there are `max_repairs`. Time and memory stay in proportion to the tokens that are fed, with up to 250,000 repairs.
 - Deletions count toward the budget, and a move's insertions stop when it's used up.
 - `is_canceled` is asked at least once for every 64 tokens, and is obeyed at once. A search ends the same way when it's run a little at a time, or canceled at any step.
