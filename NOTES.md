@@ -1,9 +1,7 @@
 # Notes
 
 ## Open questions about the spec
-- **Should a rejected earlier token have an error of its own?** It fails with `InconsistentParser`, whose message now mentions earlier tokens. A second kind of failure would change the type that `run` returns, and callers that don't look back would have to change their code.
-- **May `Repair` gain a field?** It has `back`, since each repair has to say where it starts. Rust code that reads repairs is unaffected, but code that builds one, or takes one apart without `..`, has to name the field.
-- **What if looking back uses up the sample checker's 10 seconds, and not its budget?** It searches once more then too, with 10 more. Otherwise a very deeply nested file would lose the repairs that it got before.
+- **Should a favored repair come before one that's cheaper, or that gets further?** It doesn't. The ticket says "favored repairs come first", but rule 2 forbids that there, and the ticket doesn't lift it. So favorites only order the repairs that tie on cost and reach, as those in all of its cases do. A favored repair is still left out if `max_repairs` others are cheaper or get further. To change that, rules 2 and 7 would have to go, and for cost so would SPEC.md's sentence.
 
 ## Rules that must always hold
 1. A suggested repair works. After its last edit the parser accepts every token that's left before the rejected one, and then the required number, or finishes the input.
@@ -13,6 +11,8 @@
 5. The cheapest repair isn't missed, and merging loses no repair that I'd have been shown.
 6. The search stops when its budget runs out or I cancel it, and the parser can really continue from the place that it then gives me.
 7. When both searches finish, the first repair with looking back is no costlier than the first without, and at the same cost it gets at least as far.
+8. Favorites only reorder. With no limit on the number of repairs, a finished search gives the same repairs with them as without.
+9. With a limit, a finished search gives the start of that whole list, with or without fingerprints, and however it was split into runs.
 
 ## Other rules
 - Nothing is edited before the first token that the caller gives, and the parser's stack is never unwound. A place to resume is one that suits the state just before the rejected token, and there may be none.
@@ -20,11 +20,14 @@
 - A repair's edits are fewer than `required` accepted tokens apart. Anything later belongs to the next error. The last edit may be any distance before the rejected token, which is then the first of the required ones.
 - Reach, the lookahead and the place to resume count from the rejected token, and a repair's steps from where it starts.
 - A replacement is given as an insertion and then a deletion, and never the other way round.
-- Of repairs that tie on cost and reach, the one that starts nearer the rejected token comes first. Then they're ordered by the first step where they differ, with or without fingerprints. The costlier step comes first, so an edit comes before an advance. At the same cost a deletion comes first, and then insertions by their kind's number.
+- A repair is favored if its first step inserts a favorite, wherever it starts. Its later steps don't count, and nor does deleting a favorite.
+- Of repairs that tie on cost and reach, the favored ones come first, in the order of their favorites. `max_repairs` applies after that. Next, the one that starts nearer the rejected token comes first. Then they're ordered by the first step where they differ, with or without fingerprints. The costlier step comes first, so an edit comes before an advance. At the same cost a deletion comes first, and then insertions by their kind's number.
 - Any token can be deleted, and every edit costs at least 1. A token whose `insert` is `None` is never inserted.
 - If the required tokens already parse, the first repair has no steps and costs 0.
 - A token whose kind has no costs is refused when the search is made, even an earlier one. Its `position` counts from the first token that was given.
-- If the parser rejects an earlier token as given, the run fails, whatever its budget.
+- A favorite that's listed twice has its first place, and one that may never be inserted has no effect. One whose kind has no costs is refused when it's named, with an error that gives the kind.
+- Favorites change no repair's cost or reach, and no place to resume.
+- If the parser rejects an earlier token as given, the run fails with `InconsistentParser`, whatever its budget.
 - Earlier tokens count toward the budget each time that the search feeds them.
 - If the budget runs out after some repairs were found, they're returned, and `is_finished` is false.
 - Finding a place to resume has no budget, so a place is always given if there is one.
@@ -35,5 +38,6 @@
 - It looks back 20 tokens, but never past the last edit or skip that it made for the error before. It goes on from the first repair, wherever that starts.
 - A suggestion that starts earlier begins with the line and column of the token where it starts.
 - It leaves out a suggestion that would give the same tokens, spelled the same, as one above it, and shows no other in its place. An inserted name or number is only the same as another that's inserted.
-- If looking back uses up the budget with no repair, it searches once more without looking back, on a fresh budget.
+- If looking back uses up the budget with no repair, or uses up its 10 seconds, it searches once more without looking back, with a fresh budget and 10 seconds more.
+- It names no favorites.
 - Its time on a correct file follows the file's length, however deep the nesting.
