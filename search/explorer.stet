@@ -75,7 +75,7 @@ pub fn Explorer.proposals(self, input: Input, pace: fn() fails Canceled) -> List
   for tie in @shortlist.best_first {
     room = input.options.max_repairs - proposals.size
     if room == 0 { break }
-    for path in @graph.paths(tie.goals, room, pace) {
+    for path in @graph.paths(tie.goals, input.favorites, room, pace) {
       last_edit = path.steps.find_last_where(step => step is not :advance(_))
       size = if last_edit is some(last) { last + 1 } else { 0 }
       proposals.push(Path { start: path.start, steps: path.steps[..size] })

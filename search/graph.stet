@@ -1,6 +1,7 @@
 // The places that the search has reached, and the cheapest ways to each. It holds no parser
 // states, since any of them can be rebuilt by replaying a path.
 
+import ./favorites { Favorites }
 import ./steps { Path, Step }
 
 // Where a path has got to, apart from the parser's state.
@@ -141,18 +142,51 @@ fn Graph.routes_to<E>(self, goals: [NodeId], pace: fn() fails E) -> Routes {
   Routes { roots, turns }
 }
 
+// A way for paths to begin. It has no turn if the root is itself a goal.
+data Opening { root: NodeId, turn: Turn?, rank: Int }
+
+// The favored ones come first, whichever roots they leave. Those of one rank keep their order.
+fn Routes.openings(self, favorites: Favorites) -> List<Opening> {
+  var openings = List<Opening>()
+  for root in @roots {
+    if @turns.get(root) is some(choices) {
+      for turn in choices {
+        openings.push(Opening { root, turn, rank: favorites.rank(turn.step) })
+      }
+    } else {
+      openings.push(Opening { root, turn: none, rank: favorites.rank(none) })
+    }
+  }
+
+  openings.sort_by(opening => opening.rank)
+  openings
+}
+
 // Up to `limit` of the cheapest paths to the goals, none of which may be on the way to another.
-// Those that start later come first, and then they're ordered by the first step where they differ,
-// so it doesn't matter which were merged. Merging can make their number exponential, so the rest
-// are never looked at.
-pub fn Graph.paths<E>(self, goals: [NodeId], limit: Size, pace: fn() fails E) -> List<Path> {
+// The favored ones come first, then those that start later, and then they're ordered by the first
+// step where they differ, so it doesn't matter which were merged. Merging can make their number
+// exponential, so the rest are never looked at.
+pub fn Graph.paths<E>(
+  self,
+  goals: [NodeId],
+  favorites: Favorites,
+  limit: Size,
+  pace: fn() fails E,
+) -> List<Path> {
   require not goals.is_empty()
   claim if succeeds { result.size <= limit }
 
   routes = @routes_to(goals, pace)
   var paths = List<Path>()
-  for root in routes.roots {
-    var steps = List<Step>(), at = root
+  for opening in routes.openings(favorites) {
+    if paths.size == limit { break }
+
+    var steps = List<Step>(), at = opening.root
+    if opening.turn is some(turn) {
+      pace()
+      steps.push(turn.step)
+      at = turn.to
+    }
 
     // Each turn that's yet to be taken, and how many of `steps` come before it.
     var untaken = List<(Turn, Size)>()
@@ -160,7 +194,7 @@ pub fn Graph.paths<E>(self, goals: [NodeId], limit: Size, pace: fn() fails E) ->
       if routes.turns.get(at) is some(choices) {
         for turn in reverse choices { untaken.push((turn, steps.size)) }
       } else {
-        paths.push(Path { start: @place(root).position, steps })
+        paths.push(Path { start: @place(opening.root).position, steps })
       }
 
       (turn, shared) = untaken.pop() else break

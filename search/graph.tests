@@ -1,4 +1,6 @@
-import ./fakes { never_cancel, path_of, steps_of }
+import ./fakes { never_cancel, path_of, steps_of, tokens_of }
+
+const no_favorites = Favorites {}
 
 fn step(text: Str) -> Step { steps_of(text)[0] }
 
@@ -11,7 +13,8 @@ test "paths that reach the same state at the same cost are merged, and all are k
 
   expect graph.place(number) == Place { position: 1, accepted: 1 } and graph.cost(number) == 1
   expect graph.first_path(number, never_cancel) == path_of("i+ an")
-  expect graph.paths([number], 9, never_cancel) == [path_of("i+ an"), path_of("i* an")]
+  expect graph.paths([number], no_favorites, 9, never_cancel)
+    == [path_of("i+ an"), path_of("i* an")]
 }
 
 test "a costlier path to a known state is dropped" {
@@ -20,8 +23,8 @@ test "a costlier path to a known state is dropped" {
   operator = graph.add_step(start, step("i+"), 1, 1) else panic("it's new")
   expect graph.add_step(start, step("i*"), 2, 1) is none
   expect graph.add_step(operator, step("in"), 2, 0) is none
-  expect graph.paths([operator], 9, never_cancel) == [path_of("i+")]
-    and graph.paths([start], 9, never_cancel) == [path_of("")]
+  expect graph.paths([operator], no_favorites, 9, never_cancel) == [path_of("i+")]
+    and graph.paths([start], no_favorites, 9, never_cancel) == [path_of("")]
 }
 
 test "the same state at another place isn't merged" {
@@ -57,7 +60,7 @@ test "a few of 2^100 paths are listed at once" {
     expect graph.add_step(from, step("i*"), cost, u64(cost)) is none
   }
 
-  paths = graph.paths([last], 5, never_cancel)
+  paths = graph.paths([last], no_favorites, 5, never_cancel)
   expect Set.of(paths).size == 5 and paths.all(path => path.steps.size == 100)
 }
 
@@ -73,6 +76,45 @@ test "paths from different roots are merged, and the one that starts later is li
   expect graph.add_step(kept, step("i+"), 2, 0) is none
 
   expect graph.first_path(goal, never_cancel) == path_of("dn an i+", 4)
-  expect graph.paths([goal], 9, never_cancel) == [path_of("i* an i+", 5), path_of("dn an i+", 4)]
-  expect graph.paths([goal], 1, never_cancel) == [path_of("i* an i+", 5)]
+  expect graph.paths([goal], no_favorites, 9, never_cancel)
+    == [path_of("i* an i+", 5), path_of("dn an i+", 4)]
+  expect graph.paths([goal], no_favorites, 1, never_cancel) == [path_of("i* an i+", 5)]
+}
+
+// Five paths tie. They start at two roots, and two pairs of them are merged.
+fn first_paths(favorites: Str, limit: Size) -> List<Path> {
+  var graph = Graph.new()
+  early = graph.add_root(4, 0)
+  late = graph.add_root(5, 1)
+  goal = graph.add_step(late, step("i+"), 1, 2) else panic("it's new")
+  expect graph.add_step(late, step("i*"), 1, 2) is none
+  inserted = graph.add_step(early, step("i("), 1, 3) else panic("it's new")
+  expect graph.add_step(early, step("i*"), 1, 3) is none
+  kept = graph.add_step(inserted, step("an"), 1, 4) else panic("it's new")
+  deleted = graph.add_step(early, step("dn"), 1, 5) else panic("it's new")
+  graph.paths([goal, kept, deleted], Favorites.of(tokens_of(favorites)), limit, never_cancel)
+}
+
+test "favored paths are listed first, whichever roots they leave, and the limit comes after" {
+  (plus, times, deletion) = (path_of("i+", 5), path_of("i*", 5), path_of("dn", 4))
+  (early_times, open) = (path_of("i* an", 4), path_of("i( an", 4))
+  limit = each(0..=6)
+  expect first_paths("n", limit) == [plus, times, deletion, early_times, open].first_items(limit)
+  expect first_paths("*", limit) == [times, early_times, plus, deletion, open].first_items(limit)
+  expect first_paths("(*", limit) == [open, times, early_times, plus, deletion].first_items(limit)
+}
+
+test "the favored few of 2^100 paths are listed at once" {
+  var graph = Graph.new()
+  var last = graph.add_root(0, 0)
+  for cost in 1..=100 {
+    from = last
+    last = graph.add_step(from, step("i+"), cost, u64(cost)) else panic("it's new")
+    expect graph.add_step(from, step("i*"), cost, u64(cost)) is none
+  }
+
+  // Only the first step is chosen by the favorite.
+  start = "i* " + "i+ ".repeat(98)
+  expect graph.paths([last], Favorites.of(tokens_of("*")), 2, never_cancel)
+    == [path_of(start + "i+"), path_of(start + "i*")]
 }

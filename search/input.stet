@@ -1,5 +1,6 @@
 // What a search is asked to do.
 
+import ./favorites { Favorites }
 import ./steps { Token, TokenCosts }
 
 pub type Count = Size where it >= 1
@@ -24,6 +25,7 @@ pub data Input {
   failure: Size = 0,
   costs: List<TokenCosts>,
   options: Options,
+  favorites: Favorites = Favorites {},
 } where failure <= tokens.size
 
 // The position after the end of the input, where a parser is when it has finished.
