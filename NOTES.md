@@ -26,7 +26,7 @@
 - If the required tokens already parse, the first repair has no steps and costs 0.
 - A token whose kind has no costs is refused when the search is made, even an earlier one. Its `position` counts from the first token that was given.
 - A favorite that's listed twice has its first place, and one that may never be inserted has no effect. One whose kind has no costs is refused when it's named, with an error that gives the kind.
-- Favorites change no repair's cost or reach, and no place to resume.
+- Favorites change no repair's cost or reach, and no place to resume. They may be named again between runs, even of a finished search, and the new list replaces the old unless it's refused.
 - If the parser rejects an earlier token as given, the run fails with `InconsistentParser`, whatever its budget.
 - Earlier tokens count toward the budget each time that the search feeds them.
 - If the budget runs out after some repairs were found, they're returned, and `is_finished` is false.

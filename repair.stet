@@ -1,6 +1,7 @@
 // Finds the cheapest token insertions and deletions that let a parser continue after an error.
 
 import ./search/explorer { Explorer }
+import ./search/favorites { Favorites }
 import ./search/input { Input, Options }
 import ./search/parser { Parser, Scratch, StateId, copies_are_released, is_live }
 import ./search/steps { Token, TokenCosts }
@@ -24,6 +25,13 @@ pub data UnknownToken { position: Size, token: Token }
 
 UnknownToken is Shown {
   fn text(self) -> Text { "token {@position} is of kind {@token}, which has no costs" }
+}
+
+// A favorite is of a kind that the table of costs doesn't have.
+pub data UnknownFavorite { token: Token }
+
+UnknownFavorite is Shown {
+  fn text(self) -> Text { "a favorite is of kind {@token}, which has no costs" }
 }
 
 // How a run ended.
@@ -89,6 +97,17 @@ export fn Search.looking_back(
 
   problem = Input { tokens: all, failure: earlier.size, costs, options }
   Search { explorer: Explorer.new(problem), input: problem }
+}
+
+// Names the kinds of token that are likeliest to be missing, the best first, in place of any that
+// were named before. Of repairs that tie on cost and reach, those whose first step inserts one come
+// first, in this order, and `max_repairs` applies after that. A refused list changes nothing.
+export fn Search.set_favorites(edit self, favorites: [Token]) fails UnknownFavorite {
+  if favorites.first_where(token => token >= @input.costs.size) is some(token) {
+    fail UnknownFavorite { token }
+  }
+
+  @input.favorites = Favorites.of(favorites)
 }
 
 // Searches from `state`, which is the parser's state before it was given the token that it

@@ -183,7 +183,9 @@ pub fn vet_and_rank(
     repairs.push(vet(origin, input, path, pace) else fail InconsistentParser {})
   }
 
-  repairs.sort_by(repair => (repair.cost, -repair.reach))
+  repairs.sort_by(
+    repair => (repair.cost, -repair.reach, input.favorites.rank(repair.steps.first()))
+  )
   repairs
 }
 

@@ -1,4 +1,5 @@
-import ./fakes { never_cancel, input_of, origin, parser_after, path_of }
+import ./fakes { never_cancel, input_of, origin, parser_after, path_of, tokens_of }
+import ./favorites { Favorites }
 import ./input { Options }
 import ./parser { Parser }
 
@@ -70,6 +71,13 @@ test "repairs are ranked by cost, and then by how far they get" {
   ranked = vet_and_rank(origin, input_of("n+n))"), [near, far, cheap], never_cancel)
   expect ranked.map(repair => repair.steps) == [cheap.steps, far.steps, near.steps]
   expect ranked.map(repair => (repair.cost, repair.reach)) == [(1, 3), (3, 6), (3, 3)]
+}
+
+test "favorites only rank the repairs that tie on cost and reach" {
+  input = Input { ..input_of("n+n))"), favorites: Favorites.of(tokens_of("*")) }
+  paths = ["i* in i+", "i+ i( i(", "i* i( i(", "i+"].map(text => path_of(text))
+  ranked = vet_and_rank(origin, input, paths, never_cancel)
+  expect ranked.map(repair => repair.steps) == [3, 2, 1, 0].map(at => paths[at].steps)
 }
 
 test "a proposal that doesn't work is never shown" {
