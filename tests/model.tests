@@ -4,6 +4,7 @@ import random
 import /repair { Outcome, Search }
 import /search/explorer { Explorer }
 import /search/fakes { FakeParser, Fingerprints, Grammar, Mode, State, never_cancel, origin }
+import /search/favorites { Favorites }
 import /search/input { Input, Options }
 import /search/parser { Parser }
 import /search/steps { Path, Step, Token, TokenCosts }
@@ -19,6 +20,7 @@ data Case {
   costs: List<TokenCosts>,
   options: Options,
   rotation: u8,
+  favorites: List<Token>,
   // The model only looks at repairs up to this cost.
   max_cost: Int = 4,
 }
@@ -52,6 +54,7 @@ fn random_case(seed: u64) -> Case {
       extra_cost: u32(rng.below(3)),
     },
     rotation: u8(rng.below(64)),
+    favorites: List.filled_by(rng.below(4), _ => u32(rng.below(kinds))),
   }
 }
 
@@ -199,8 +202,14 @@ fn Case.expected(self) -> List<Repair> {
     .filter(repair => repair.cost <= cheapest + @options.extra_cost)
     .filter(repair => all.all(other => other.cost >= repair.cost or other.reach < repair.reach))
     .sorted_by(repair => {
-      (repair.cost, -repair.reach, repair.back, repair.steps.map(step => @rank(step)))
+      ranks = repair.steps.map(step => @rank(step))
+      (repair.cost, -repair.reach, @favorites_above(repair), repair.back, ranks)
     })
+}
+
+// How many favorites are listed before the one that the first step inserts, or else all of them.
+fn Case.favorites_above(self, repair: Repair) -> Size {
+  @favorites.find_where(kind => repair.steps.first() == Step.insert(kind)) else @favorites.size
 }
 
 // Repairs that tie, and start at one place, are in the dictionary order of their steps.
@@ -217,7 +226,9 @@ fn Case.parser(self, fingerprints: Fingerprints = :exact) -> FakeParser {
 }
 
 fn Case.search(self) -> Search {
-  Search.looking_back(@tokens[..@earlier], @tokens[@earlier..], @costs, @options)
+  var search = Search.looking_back(@tokens[..@earlier], @tokens[@earlier..], @costs, @options)
+  search.set_favorites(@favorites)
+  search
 }
 
 // Gives one search each of the budgets in turn, and returns the last outcome.
@@ -305,7 +316,8 @@ test "a search that's run a little at a time ends the same way" (seed: u64, budg
 
 // What a whole search proposes, if it's canceled after each of these numbers of steps in turn.
 fn Case.proposals(self, stretches: [u8]) -> List<Path> {
-  input = Input { tokens: @tokens, failure: @earlier, costs: @costs, options: @options }
+  favorites = Favorites.of(@favorites)
+  input = Input { tokens: @tokens, failure: @earlier, costs: @costs, options: @options, favorites }
   var fake = @parser(), explorer = Explorer.new(input), cancellations = 0, steps = 0
   while not explorer.is_finished(input) {
     with Parser = edit fake {
@@ -374,6 +386,47 @@ test "a run that's cut short gives the cheapest repair or none" (seed: u64, budg
   cheapest = case.expected().first() else return
   outcome = case.run([budget])
   expect outcome is :out_of_budget(_) or repairs_in(outcome).first()?.cost == cheapest.cost
+}
+
+fn Case.limited_to(self, max_repairs: Size) -> Case {
+  Case { ..self, options: Options { ..@options, max_repairs } }
+}
+
+// The whole list of a search that finishes, unless it has over 2,000 repairs.
+fn Case.whole_list(self) -> List<Repair>? {
+  var fake = @parser(), search = @limited_to(2001).search()
+  outcome = with Parser = edit fake { search.run(origin, @ample(), () => false) }
+  if search.is_finished() and repairs_in(outcome).size <= 2000 { repairs_in(outcome) } else { none }
+}
+
+test "favorites only reorder the repairs, and only those that tie" (seed: u64) {
+  case = each_case(seed)
+  without = Case { ..case, favorites: [] }.whole_list() else return
+  favored = case.whole_list() else panic("it finished without favorites")
+  expect Set.of(favored) == Set.of(without)
+  expect favored.map(each => (each.cost, each.reach))
+    == without.map(each => (each.cost, each.reach))
+}
+
+test "a limit gives the start of the whole list, however it's searched" (seed: u64, budget: u8) {
+  case = each_case(seed)
+  whole = case.whole_list() else return
+  if whole.is_empty() or whole.any(repair => repair.cost > case.max_cost) { return }
+  limit = 1 + Int(budget) / 8 % whole.size
+  budgets: List<Size> = List.filled(case.ample(), each(1 + Int(budget) % 8, case.ample()))
+  outcome = case.limited_to(limit).run(budgets, each(Fingerprints.exact, :absent))
+  expect repairs_in(outcome) == whole[..limit]
+}
+
+test "favorites change no place to resume, and no repair that a budget finds" (
+  seed: u64,
+  budget: u8,
+) {
+  case = each_case(seed).limited_to(1 << 56)
+  outcome = case.run([budget])
+  without = Case { ..case, favorites: [] }.run([budget])
+  expect Set.of(repairs_in(outcome)) == Set.of(repairs_in(without))
+  if outcome is not :repaired(_) { expect outcome == without }
 }
 
 // The same error, for a caller that only gives the last `count` of the earlier tokens.
