@@ -1,7 +1,7 @@
 //! A run's time and memory are in proportion to the tokens that it feeds.
 use std::time::{Duration, Instant};
 use stet_repair::stet::{BoxError, Limits};
-use stet_repair::{Options, Outcome, Parser, Search, TokenCosts};
+use stet_repair::{Options, Outcome, Parser, Search, Step, TokenCosts};
 
 /// Wants a number of tokens, of any kinds. A state is how many are still missing.
 struct Countdown {
@@ -91,4 +91,20 @@ fn whatever_the_shape_each_token_takes_bounded_time_and_memory() {
             }
         }
     }
+}
+
+#[test]
+fn a_million_favorites_take_seconds() {
+    let kinds = 1_000_000;
+    let options = Options { max_repairs: MOST, ..Options::default() };
+    let mut search = Search::new(&[], &vec![TokenCosts::default(); kinds], &options).unwrap();
+    let favorites: Vec<_> = (0..kinds as u32).rev().collect();
+    let started = Instant::now();
+    search.set_favorites(&favorites).unwrap();
+
+    let mut parser = Countdown { states: vec![1], has_fingerprints: true, feeds: 0 };
+    let outcome = search.run(0, MOST, || Ok(started.elapsed() > MINUTE / 3), &mut parser);
+    let Ok(Outcome::Repaired(repairs)) = outcome else { panic!("it should finish in time") };
+    let expected = favorites.iter().map(|&kind| vec![Step::Insert(kind)]);
+    assert!(repairs.into_iter().map(|repair| repair.steps).eq(expected));
 }
