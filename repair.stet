@@ -6,8 +6,8 @@ import ./search/input { Input, Options }
 import ./search/parser { Parser, Scratch, StateId, copies_are_released, is_live }
 import ./search/steps { Token, TokenCosts }
 import ./search/vetting {
-  InconsistentParser, Repair, are_permitted, can_resume, copy_at_failure, is_ranked, price,
-  vet_and_rank, was_vetted,
+  InconsistentParser, Repair, are_permitted, can_resume, copy_at_failure, favorites_lead_ties,
+  is_ranked, price, vet_and_rank, was_vetted,
 }
 import ./search/watch { Canceled, Watch }
 
@@ -103,6 +103,19 @@ export fn Search.looking_back(
 // were named before. Of repairs that tie on cost and reach, those whose first step inserts one come
 // first, in this order, and `max_repairs` applies after that. A refused list changes nothing.
 export fn Search.set_favorites(edit self, favorites: [Token]) fails UnknownFavorite {
+  claim fails == favorites.any(token => token >= (old @input).costs.size)
+  claim if fails { identical(self, old self) }
+
+  // Each kind has its first place in the list, and the rest of the search is left as it was.
+  claim if succeeds {
+    every token: Token { @input.favorites.places.get(token) == favorites.find(token) }
+  }
+
+  claim identical(self, Search {
+    ..old self,
+    input: Input { ..old @input, favorites: @input.favorites },
+  })
+
   if favorites.first_where(token => token >= @input.costs.size) is some(token) {
     fail UnknownFavorite { token }
   }
@@ -138,6 +151,11 @@ export fn Search.run(edit self, state: StateId, budget: Size, is_canceled: fn() 
     not repairs.is_empty()
       and is_ranked(repairs)
       and every repair in repairs { repair.cost == price(repair.steps, @input.costs) }
+  }
+
+  // Of those that tie on cost and reach, the favored ones come first, in the caller's order.
+  claim if succeeds and result is :repaired(repairs) {
+    favorites_lead_ties(repairs, @input.favorites)
   }
 
   // There aren't too many, and none inserts a token that mustn't be inserted.

@@ -6,6 +6,8 @@ import ./steps { Step, Token }
 pub data Favorites { places: Map<Token, Size> = Map() }
 
 pub fn Favorites.of(best_first: [Token]) -> Favorites {
+  claim every token: Token { result.places.get(token) == best_first.find(token) }
+
   var places = Map<Token, Size>()
   for place, token in best_first {
     if not places.has(token) { places[token] = place }

@@ -2,6 +2,7 @@
 // priced and ranked here, so that neither a slip in the search nor a bad fingerprint can get a
 // wrong repair through.
 
+import ./favorites { Favorites }
 import ./input { Input }
 import ./parser {
   Parser, Scratch, StateId, accepted_tokens, copies_are_released, is_live, tokens_between,
@@ -56,6 +57,24 @@ pub spec fn is_ranked(repairs: [Repair]) -> Bool {
       repairs[earlier].cost < repairs[later].cost
         or (repairs[earlier].cost == repairs[later].cost
           and repairs[earlier].reach >= repairs[later].reach)
+    }
+  }
+}
+
+// The place of the favorite that the repair's first step inserts, or none if it isn't favored.
+spec fn favorite_place(repair: Repair, favorites: Favorites) -> Size? {
+  if repair.steps.first() is some(:insert(token)) { favorites.places.get(token) } else { none }
+}
+
+// Whatever comes before a favored repair, and ties with it, has the same favorite or a better one.
+pub spec fn favorites_lead_ties(repairs: [Repair], favorites: Favorites) -> Bool {
+  every later in 0..repairs.size {
+    every earlier in 0..later {
+      if repairs[earlier].cost == repairs[later].cost
+          and repairs[earlier].reach == repairs[later].reach
+          and favorite_place(repairs[later], favorites) is some(place) {
+        favorite_place(repairs[earlier], favorites) is some(better) and better <= place
+      }
     }
   }
 }
@@ -170,6 +189,7 @@ pub fn vet_and_rank(
   claim copies_are_released()
   claim before Parser.feed(id, _) { is_live(id) }
   claim if succeeds { result.size == proposals.size and is_ranked(result) }
+  claim if succeeds { favorites_lead_ties(result, input.favorites) }
   claim if succeeds {
     every repair in result {
       are_permitted(repair.steps, input.costs) and repair.cost == price(repair.steps, input.costs)
