@@ -97,6 +97,15 @@ fn main() -> Result<(), Box<dyn std::error::Error>> {
     let starts: Vec<_> = repairs.iter().map(|repair| (repair.back, &repair.steps[0])).collect();
     let (close, unopen) = (Step::Insert(CLOSE), Step::Delete(OPEN));
     assert_eq!(starts, [(0, &close), (1, &close), (2, &unopen)]);
+
+    // Name the kinds that your users forget, the best first, to put those repairs ahead of others.
+    let mut search = Search::looking_back(&earlier, &rest, &costs, &Options::default())?;
+    search.set_favorites(&[CLOSE])?;
+    let Outcome::Repaired(repairs) = search.run(0, 100_000, is_canceled, &mut parser)? else {
+        panic!("there are repairs")
+    };
+    let starts: Vec<_> = repairs.iter().map(|repair| (repair.back, &repair.steps[0])).collect();
+    assert_eq!(starts, [(0, &close), (1, &close), (2, &close)]);
     Ok(())
 }
 ```
@@ -110,7 +119,7 @@ fn main() -> Result<(), Box<dyn std::error::Error>> {
 
 For no limit, set a count or the budget to `1 << 56`. Anything larger, such as `usize::MAX`, is refused.
 
-- **Ranking.** Cheaper repairs come first, then those that get further, and then those that start nearer the rejected token. A `reach` and a place to resume count from that token.
+- **Ranking.** Cheaper repairs come first, then those that get further, then favored ones, and then those that start nearer the rejected token. A `reach` and a place to resume count from that token.
 - **The budget** is how many tokens the search may feed or delete. The edit that uses it up is seen through, as far as the `lookahead` or the `required` tokens. Checking the repairs comes on top, which replays each of them that far, and so does finding a place to resume, which feeds any earlier tokens once, and at most `required` tokens for each position that it tries. So with large options a run can feed far more than its budget. For a limit on time, test a deadline in `is_canceled`.
 - **Canceling.** `is_canceled` is asked at least once for every 64 tokens that are fed, whatever they're fed for, and also while repairs are listed. Once it says yes, the run only releases its copies and returns `Canceled`, and the search isn't finished.
 - **Carrying on.** Until `search.is_finished()`, you can run it again from an equal state, even after a cancellation, and it continues where it stopped. No copy is kept between runs, so a replay or a look ahead that was interrupted starts over. Every run also checks all of its repairs again, which is about 750 tokens with the default options, and the earlier tokens once more for each repair. Runs that are all canceled sooner than that takes may never finish, so to work a little at a time, use a small budget.
@@ -137,13 +146,29 @@ A parser often notices a slip late. In `x = 1;` the `let` is missing, but it's `
 - **A budget that was enough may not be now.** Every cheaper edit is tried at every place before a costlier one, though the nearest places go first. After `OutOfBudget` you can search again with `Search::new`, as the sample checker does.
 - **Even the smallest budget feeds them all,** once to start the search and once to find a place to resume. A million take 0.3 s and under 300 MB, and `is_canceled` isn't asked for about 0.1 s of that.
 
+## Name your favorites
+Dozens of repairs can fit one error, and the likely one may be left out. `search.set_favorites` takes the kinds of token that your users forget, the best first, as in the example above. A search has none until you call it. Here's what the sample checker's parser gets for `f(a b);`.
+
+| Favorites | The three repairs insert |
+|-|-|
+| none | `,` `+` `*` |
+| `<` | `<` `,` `+` |
+| `<` `*` | `<` `*` `,` |
+
+- **A repair is favored if its first step inserts a favorite,** wherever it starts. Its later steps don't count, and nor does deleting a favorite.
+- **Favorites only settle ties.** Of the repairs that have the same cost and reach, the favored ones come first, in the order of their favorites. One that's cheaper, or gets further, still comes before them. So give a favorite an `insert` cost that's no higher than those of the edits that it should beat.
+- **`max_repairs` applies after that,** so a favored repair can push another off the list. The search itself is the same, and so are each repair's cost and reach, and the place to resume.
+- **The list.** A kind that's listed twice has its first place, and one whose `insert` is `None` has no effect. One that has no costs is refused with `UnknownFavorite`, which gives the kind, and the search is left as it was. Another call replaces the list, even between runs.
+
 ## How far you can trust it
 **Checked on every call.** It's proved that these checks can't be skipped, but only tested that the search passes them.
 - Each repair is replayed on a fresh copy of your state. `run` returns it only if its steps fit the input, and that copy accepted the earlier tokens before its start, its steps, any tokens left before the rejected one, and then the required tokens or the end of the input. A place to resume is tried in the same way, after all of the earlier tokens.
 - No repair inserts a token whose `insert` is `None`. The run would abort first.
 
-**Proved.** The proofs are about one call of `run`, and take your callbacks' answers as they come.
+**Proved.** The proofs are about one call of `run` or `set_favorites`, and take your callbacks' answers as they come.
 - A repair's cost is the sum of your costs for its edits, and a costlier repair never comes before a cheaper one. At the same cost, a higher `reach` comes first.
+- Of the returned repairs that tie on both, the favored ones come first, in the order that their favorites were first listed. That the right ones are left out is only tested.
+- `set_favorites` fails just when a favorite has no costs, and then changes nothing. Otherwise it changes only the favorites. It never calls your parser.
 - A repair's `reach` is where its replay had a token rejected, or finished the input, or else the `lookahead` if that's nearer.
 - There are at most `max_repairs` repairs.
 - When `run` returns an outcome, including `Canceled`, or fails with `InconsistentParser`, each id has been released exactly as often as `copy_state` returned it.
@@ -154,6 +179,7 @@ A parser often notices a slip late. In `x = 1;` the `let` is missing, but it's `
 
 **Only tested.** A search that never found anything would satisfy the proofs.
 - The search finds the best repairs, in the same order with or without merging, `NoRepair` is right, and the place to resume is the first that works. These are compared with a model that tries every sequence of steps, on random grammars: up to a cost of 4 on short inputs, and up to 2 on inputs of up to 400 tokens, with up to 10 required. Looking back is compared up to a cost of 3 with 5 earlier tokens, and up to 2 with 24. Examples cover larger costs, counts and distances.
+- Favorites only reorder. With no limit, a finished search gives the same repairs with them as without. With one, it gives the start of that whole list, with or without fingerprints, and however it's split into runs. They change no place to resume. The random grammars have up to three favorites, and one example has a million.
 - When both searches finish, looking back never makes the first repair costlier, or get less far at the same cost. An earlier token that's rejected always fails the run.
 - Merging never makes a whole search feed more, and nothing costlier is tried once there are `max_repairs`. Time and memory stay in proportion to the tokens that are fed, with up to 250,000 repairs.
 - Deletions count toward the budget, and a move's insertions stop when it's used up.
