@@ -175,7 +175,8 @@ pub spec fn was_vetted(repair: Repair, origin: StateId, input: Input) -> Bool {
   }
 }
 
-// Returns a repair for each proposal, best first. Those that tie keep their order.
+// Returns a repair for each proposal, best first. Those that tie and are equally favored keep their
+// order.
 pub fn vet_and_rank(
   origin: StateId,
   input: Input,
