@@ -162,19 +162,19 @@ Dozens of repairs can fit one error, and the likely one may be left out. `search
 
 ## How far you can trust it
 **Checked on every call.** It's proved that these checks can't be skipped, but only tested that the search passes them.
-- Each repair is replayed on a fresh copy of your state. `run` returns it only if its steps fit the input, and that copy accepted the earlier tokens before its start, its steps, any tokens left before the rejected one, and then the required tokens or the end of the input. A place to resume is tried in the same way, after all of the earlier tokens.
-- No repair inserts a token whose `insert` is `None`. The run would abort first.
+- **A repair works.** Before `run` returns one, it replays it on a fresh copy of your state. The steps have to fit the input. The copy has to accept everything up to the last edit, any tokens left before the rejected one, and then the required tokens or the end of the input.
+- **A place to resume works.** A copy has to accept all of the earlier tokens, and then the required tokens from that place, or the end of the input.
+- **No repair inserts a token whose `insert` is `None`.** The run would fail first.
 
-**Proved.** The proofs are about one call of `run` or `set_favorites`, and take your callbacks' answers as they come.
-- A repair's cost is the sum of your costs for its edits, and a costlier repair never comes before a cheaper one. At the same cost, a higher `reach` comes first.
-- Of the returned repairs that tie on both, the favored ones come first, in the order that their favorites were first listed. That the right ones are left out is only tested.
-- `set_favorites` fails just when a favorite has no costs, and then changes nothing. Otherwise it changes only the favorites. It never calls your parser.
+**Proved.** The proofs are about one call of `run` or `set_favorites`, and take your callbacks' answers as they come. They cover the repairs that you're given. That the right ones were found, and the right ones left out, is only tested.
+- A repair's cost is the sum of your costs for its edits.
 - A repair's `reach` is where its replay had a token rejected, or finished the input, or else the `lookahead` if that's nearer.
+- Cheaper repairs come first, and then those with a higher `reach`. Of those that tie on both, the favored ones come first, in the order that you listed their favorites. The order of the rest is only tested.
 - There are at most `max_repairs` repairs.
-- When `run` returns an outcome, including `Canceled`, or fails with `InconsistentParser`, each id has been released exactly as often as `copy_state` returned it.
-- An id is only fed, fingerprinted, copied or released after `copy_state` has returned it, and before it's released. The one exception is that your own state is copied. The proof stops at the releases that clean up after an abort.
-- Every token that's fed while searching counts toward the budget, including earlier ones and those that measure a reach. Once they add up to it, no new move begins. A move is one deletion, or insertions of one cost at one place, with the parsing before and after. The first move only parses, through all of the earlier tokens.
-- Two paths are merged only if they're at the same place, and all 64 bits of the fingerprints that were recorded for them are equal. That the search records the right places and fingerprints is only tested.
+- `set_favorites` fails just when a favorite has no costs, and then changes nothing. Otherwise it changes only the favorites. It never calls your parser.
+- Each copy is released exactly once, and isn't used after that. Your own state is only copied. This is proved for a run that returns an outcome, including `Canceled`, or fails with `InconsistentParser`. The cleanup after a callback's error, a panic or a memory limit is only tested.
+- Once a run has fed as many tokens as its budget, earlier ones included, the search begins no new move. This doesn't limit the total. The move that's under way goes on, and checking the repairs or finding a place to resume comes on top. That a move is small is only tested.
+- Two paths of the search are merged only if it recorded the same point in the input, and the same 64-bit fingerprint, for both. That it records the right ones is only tested.
 - After `Canceled` or `OutOfBudget` the search isn't finished, and after `NoRepair` it is.
 
 **Only tested.** A search that never found anything would satisfy the proofs.
@@ -182,7 +182,7 @@ Dozens of repairs can fit one error, and the likely one may be left out. `search
 - Favorites only reorder. With no limit, a finished search gives the same repairs with them as without. With one, it gives the start of that whole list, with or without fingerprints, and however it's split into runs. They change no place to resume. The random grammars have up to three favorites, and one example has a million.
 - When both searches finish, looking back never makes the first repair costlier, or get less far at the same cost. An earlier token that's rejected always fails the run.
 - Merging never makes a whole search feed more, and nothing costlier is tried once there are `max_repairs`. Time and memory stay in proportion to the tokens that are fed, with up to 250,000 repairs.
-- Deletions count toward the budget, and a move's insertions stop when it's used up.
+- A move is one deletion, or the insertions of one cost at one place, with the parsing before and after. The first move only parses, through all of the earlier tokens. Deletions count toward the budget, and a move's insertions stop when it's used up.
 - `is_canceled` is asked at least once for every 64 tokens, and is obeyed at once. A search ends the same way when it's run a little at a time, or canceled at any step.
 - No more than two copies are alive. Each is released exactly once when a callback fails or panics, or a memory limit is reached, and the search is then lost.
 - The Rust checker. test/hosts.sh builds the library and runs its tests, including the example above.
