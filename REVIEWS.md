@@ -1,5 +1,29 @@
 # Reviews
 
+## 2027-01-07, a second look after favorites (6d18155)
+**One bug: the library can't be released.** I found no wrong answer, leak or panic.
+
+### The bug
+- **Input.** In a clean clone, run `stet release --lib rust repair.stet -o dist/rust`. README.md's `stet build` warns that it isn't a release, and says "Build with stet release before you ship".
+- **The right answer.** It writes the crate. The job is a library for a Rust program, and `stet prove --thorough` proves all 83 claims of the same commit, so the gate doesn't notice.
+- **What it did.** It wrote nothing, and ended with `release: FAILED at repair.stet:230 (unproved)`. That's the claim that copies are released, and it holds up four more. It failed the same way with `--fresh` on an idle machine, and after `stet prove --thorough` had passed in the same folder. This was Stet 20270105-b000e3838.
+
+### What I tried
+It all used README.md's `stet build`, with callers that aren't committed.
+- **A real grammar and real files.** I used Python's grammar, with 87 kinds of token and every cost at 1, and made 2,300 damaged inputs from 158 files of its standard library. Each was searched with 0 and with 20 earlier tokens. The repairs of cost 1 matched those from trying every single edit, in the same order. Finished searches agreed without fingerprints, and when split into runs. The slowest took 53 ms.
+- **The ticket's complaint.** Of 1,000 commas that I dropped from those files, 208 were suggested with no favorites. With `,` as the favorite 939 were, and with looking back too, all of them.
+- **A long-lived host.** Memory stayed flat over 400,000 searches that finished, were canceled, failed or panicked, over a million runs of one search, and over 20,000 threads. I also had 100,000 searches alive at once, and 500 running at once.
+- **Tight places:** a nearly full stack, a callback that uses 6 MB of stack, searches in destructors during a panic and at a thread's exit, and 800 memory limits on a search that can finish. Each gave the right answer or a clean error, and left no copy behind.
+- **The checker** on strings, comments, unclosed blocks, control characters, a 50 MB name, a link, a folder, a full disk and its own output.
+
+### Gaps for the owner to decide
+I saw each of these. The nine in the review below still stand, as the code hasn't changed.
+1. **Looking back can miss the cheapest repair when there are two slips.** For `f(a, b) < $ 2 { g(); }`, inserting `while` and deleting `$` costs 3 and mends the file. The checker gives three repairs of cost 4, which all delete `)` and `{`, and then a false error at the `;`. With the `$` after the `{`, both slips are found. NOTES.md allows this, since a repair's edits are fewer than `required` tokens apart. But here the first edit is no repair alone, so the second can't be left to the next error. README.md doesn't mention that limit, and says that the model "tries every sequence of steps".
+2. **With no limit on the repairs, the budget limits neither time nor memory.** With `max_repairs` at `1 << 56` and a budget of 100,000, `f(1 1 1 1 1 1 1 1 1 1 1 1);` returned 4 million repairs, in 18 s and 2.5 GB. Each further `1` makes that four times as much. README.md warns that such a run feeds more tokens, but not about memory.
+3. **The checker's time grows with the square of the file when its repairs leave blocks open.** In copies of `while x < 3 { f(x); end`, it deletes each `end` and inserts no `}`. 1,000 blocks take 7 s, 2,000 take 27 s, and 5,000 take 3 minutes. With a `}` after each `end`, the same 5,000 errors take 8 s. README.md only says that a deep state is slower.
+4. **A place to resume can be far off, or missing, since the parser's stack is never unwound.** After `let x = f(a, /* the quick brown fox: jumps over the lazy dog */);`, a next line of `let y 2;` isn't checked. With 26 `@` as the name in a `let`, the checker skips two lines that have errors, and resumes in the middle of the next `let`. Both times it says so.
+5. **The checker refuses names that have some combining marks.** `let café = 1;` passes if `é` is one character, but not if it's `e` and an accent, which looks the same. `let नमस्ते = 1;` fails too.
+
 ## 2027-01-07, after favorites (50ba3a2)
 **No bug found.**
 
