@@ -1,7 +1,7 @@
 # Notes
 
 ## Open questions about the spec
-- **Should a favored repair come before one that's cheaper, or that gets further?** It doesn't. The ticket says "favored repairs come first", but rule 2 forbids that there, and the ticket doesn't lift it. So favorites only order the repairs that tie on cost and reach, as those in all of its cases do. A favored repair is still left out if `max_repairs` others are cheaper or get further. To change that, rules 2 and 7 would have to go, and for cost so would SPEC.md's sentence.
+None.
 
 ## Rules that must always hold
 1. A suggested repair works. After its last edit the parser accepts every token that's left before the rejected one, and then the required number, or finishes the input.
@@ -21,7 +21,7 @@
 - Reach, the lookahead and the place to resume count from the rejected token, and a repair's steps from where it starts.
 - A replacement is given as an insertion and then a deletion, and never the other way round.
 - A repair is favored if its first step inserts a favorite, wherever it starts. Its later steps don't count, and nor does deleting a favorite.
-- Of repairs that tie on cost and reach, the favored ones come first, in the order of their favorites. `max_repairs` applies after that. Next, the one that starts nearer the rejected token comes first. Then they're ordered by the first step where they differ, with or without fingerprints. The costlier step comes first, so an edit comes before an advance. At the same cost a deletion comes first, and then insertions by their kind's number.
+- Favorites only order the repairs that tie on cost and reach. Of those, the favored ones come first, in the order of their favorites. `max_repairs` applies after that. Next, the one that starts nearer the rejected token comes first. Then they're ordered by the first step where they differ, with or without fingerprints. The costlier step comes first, so an edit comes before an advance. At the same cost a deletion comes first, and then insertions by their kind's number.
 - Any token can be deleted, and every edit costs at least 1. A token whose `insert` is `None` is never inserted.
 - If the required tokens already parse, the first repair has no steps and costs 0.
 - A token whose kind has no costs is refused when the search is made, even an earlier one. Its `position` counts from the first token that was given.
