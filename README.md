@@ -27,8 +27,17 @@ unexpected end of file
   try: insert `}`
 ```
 
+## Release it
+`stet build` is for trying things, and leaves the claims unproved. To ship the library, make a release, which proves them, runs the Stet tests, and writes the same crate. The first one takes a few minutes.
+
+```sh
+stet release --lib rust repair.stet -o dist/rust
+```
+
+A release can fail where `stet prove` passes, so after a change, commit it and run slow/release.sh. That releases a clean clone, and runs the Rust tests against it.
+
 ## Call it
-Build it as above, and add `stet_repair = { path = "dist/rust" }` to your dependencies. Number your kinds of token from 0, and give your states ids.
+Build or release it as above, and add `stet_repair = { path = "dist/rust" }` to your dependencies. Number your kinds of token from 0, and give your states ids.
 
 ```rust
 use std::collections::HashMap;

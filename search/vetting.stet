@@ -220,6 +220,9 @@ pub fn copy_at_failure(origin: StateId, input: Input, pace: fn() fails Canceled)
       and not (Parser.feed returned false)
   }
 
+  // The copy is the caller's to release, unless this fails.
+  claim if succeeds { Parser.release never called } else { copies_are_released() }
+
   scratch = Scratch.of(origin)
   {
     stop = scratch.parse(input.tokens, 0, input.failure, pace)
