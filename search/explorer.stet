@@ -75,11 +75,7 @@ pub fn Explorer.proposals(self, input: Input, pace: fn() fails Canceled) -> List
   for tie in @shortlist.best_first {
     room = input.options.max_repairs - proposals.size
     if room == 0 { break }
-    for path in @graph.paths(tie.goals, input.favorites, room, pace) {
-      last_edit = path.steps.find_last_where(step => step is not :advance(_))
-      size = if last_edit is some(last) { last + 1 } else { 0 }
-      proposals.push(Path { start: path.start, steps: path.steps[..size] })
-    }
+    proposals.append(@graph.paths(tie.goals, input.favorites, room, pace))
   }
 
   proposals
@@ -248,7 +244,7 @@ fn Explorer.search_after(
 ) {
   claim if succeeds { Parser.feed.calls.size == @work - old @work }
 
-  node = @graph.add_step(from, edit_step, cost, scratch.fingerprint()) else return
+  node = @graph.add_hop(from, :step(edit_step), cost, scratch.fingerprint()) else return
   @advance_from(node, scratch, input, pace)
 }
 
@@ -297,7 +293,7 @@ fn Explorer.advance_from(
       return
     }
 
-    node = @graph.add_step(node, :advance(token), cost, scratch.fingerprint()) else return
+    node = @graph.add_hop(node, :step(:advance(token)), cost, scratch.fingerprint()) else return
   }
 
   target = input.target(input.failure)

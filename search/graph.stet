@@ -2,28 +2,39 @@
 // states, since any of them can be rebuilt by replaying a path.
 
 import ./favorites { Favorites }
-import ./steps { Path, Step }
+import ./steps { Path, Step, Token }
 
 // Where a path has got to, apart from the parser's state.
 pub data Place {
   // The next token of the input.
   position: Size = 0,
-  // How many tokens of the input have been accepted since the last edit.
+  // How many tokens of the input have been accepted since the last edit, or since the point of
+  // failure if that came later.
   accepted: Size = 0,
   follows_deletion: Bool = false,
 }
 
-pub fn Place.after(self, step: Step) -> Place {
-  match step {
-    :insert(_) => Place { position: @position }
-    :delete(_) => Place { position: @position + 1, follows_deletion: true }
-    :advance(_) => Place { position: @position + 1, accepted: @accepted + 1 }
+// A way from one node to the next.
+pub type Hop =
+  | step(Step)
+  // Advances over all the earlier tokens that are left, which then need no nodes of their own.
+  | to_failure
+
+pub fn Place.after(self, hop: Hop, failure: Size) -> Place {
+  match hop {
+    :step(:insert(_)) => Place { position: @position }
+    :step(:delete(_)) => Place { position: @position + 1, follows_deletion: true }
+    :step(:advance(_)) if @position + 1 != failure => Place {
+      position: @position + 1,
+      accepted: @accepted + 1,
+    }
+    :step(:advance(_)) | :to_failure => Place { position: failure }
   }
 }
 
 pub type NodeId = Size
 
-data Link { from: NodeId, step: Step }
+data Link { from: NodeId, hop: Hop }
 
 type Node {
   place: Place,
@@ -35,7 +46,7 @@ type Node {
   merged: List<Link> = [],
 }
 
-pub type Graph { nodes: List<Node>, by_state: Map<(Place, u64), NodeId> }
+pub type Graph { earlier: List<Token>, nodes: List<Node>, by_state: Map<(Place, u64), NodeId> }
   // `by_state` finds a node by its place and its whole fingerprint.
   claim every (place, state), node in @by_state {
     node < @nodes.size and @nodes[node].place == place and @nodes[node].fingerprint == state
@@ -45,12 +56,13 @@ pub type Graph { nodes: List<Node>, by_state: Map<(Place, u64), NodeId> }
     if node.fingerprint is some(state) { @by_state.has((node.place, state)) }
   }
 
-pub fn Graph.new() -> Graph { Graph { nodes: [], by_state: Map() } }
+// `earlier` is the input up to the point of failure.
+pub fn Graph.new(earlier: [Token] = []) -> Graph { Graph { earlier, nodes: [], by_state: Map() } }
 
 pub fn Graph.place(self, node: NodeId) -> Place { @nodes[node].place }
 pub fn Graph.cost(self, node: NodeId) -> Int { @nodes[node].cost }
 
-// Adds a position where paths can start. Roots have to be added before any steps.
+// Adds a position where paths can start. Roots have to be added before any hops.
 pub fn Graph.add_root(edit self, position: Size, fingerprint: u64?) -> NodeId {
   root = @nodes.size
   place = Place { position }
@@ -59,18 +71,12 @@ pub fn Graph.add_root(edit self, position: Size, fingerprint: u64?) -> NodeId {
   root
 }
 
-// Records a step that brings a path's total to `cost`, and returns the node that it leads to.
-// Returns none if that was already reached, and so needs no more searching. Steps have to be added
+// Records a hop that brings a path's total to `cost`, and returns the node that it leads to.
+// Returns none if that was already reached, and so needs no more searching. Hops have to be added
 // in order of cost, so that the first way to a node is a cheapest one.
-pub fn Graph.add_step(
-  edit self,
-  from: NodeId,
-  step: Step,
-  cost: Int,
-  fingerprint: u64?,
-) -> NodeId? {
+pub fn Graph.add_hop(edit self, from: NodeId, hop: Hop, cost: Int, fingerprint: u64?) -> NodeId? {
   // A path is merged only if, and whenever, it's at the same place and state as an earlier one.
-  spec reached = (old self).place(from).after(step)
+  spec reached = (old self).place(from).after(hop, (old @earlier).size)
   claim (result is none)
     == (fingerprint is not none
       and any node in old @nodes { node.place == reached and node.fingerprint == fingerprint })
@@ -81,8 +87,8 @@ pub fn Graph.add_step(
       and @nodes[new].fingerprint == fingerprint
   }
 
-  link = Link { from, step }
-  place = @place(from).after(step)
+  link = Link { from, hop }
+  place = @place(from).after(hop, @earlier.size)
   added = @nodes.size
   if fingerprint is some(state) {
     known = @by_state.get_or_insert((place, state), added)
@@ -98,24 +104,45 @@ pub fn Graph.add_step(
 
 // The path by which a node was first reached.
 pub fn Graph.first_path<E>(self, node: NodeId, pace: fn() fails E) -> Path {
-  var steps = List<Step>(), at = node
+  var hops = List<Hop>(), at = node
   while @nodes[at].first is some(link) {
     pace()
-    steps.push(link.step)
+    hops.push(link.hop)
     at = link.from
   }
 
-  steps.reverse()
-  Path { start: @place(at).position, steps }
+  hops.reverse()
+  @path_from(at, hops, pace)
 }
 
-// A step out of a node, and what that step costs.
-data Turn { step: Step, cost: Int, to: NodeId }
+// Spells out the steps of these hops.
+fn Graph.path_from<E>(self, root: NodeId, hops: [Hop], pace: fn() fails E) -> Path {
+  var steps = List<Step>(), place = @place(root)
+  steps.reserve(hops.size)
+  for hop in hops {
+    match hop {
+      :step(step) => steps.push(step)
+      :to_failure => {
+        for token in @earlier[place.position..] {
+          pace()
+          steps.push(:advance(token))
+        }
+      }
+    }
+
+    place = place.after(hop, @earlier.size)
+  }
+
+  Path { start: @place(root).position, steps }
+}
+
+// A hop out of a node, and what that hop costs.
+data Turn { hop: Hop, cost: Int, to: NodeId }
 
 // The costliest step comes first, since a repair of the same total then needs fewer others. At the
 // same cost, a deletion comes before the insertions, and those go by their kind of token.
 fn Turn.order(self) -> (Int, Int) {
-  (-@cost, if @step is :insert(token) { Int(token) } else { -1 })
+  (-@cost, if @hop is :step(:insert(token)) { Int(token) } else { -1 })
 }
 
 // The cheapest paths to some goals: where they start, and each node's turns that keep to them.
@@ -132,7 +159,7 @@ fn Graph.routes_to<E>(self, goals: [NodeId], pace: fn() fails E) -> Routes {
     for link in [first] + @nodes[to].merged {
       pace()
       if not turns.has(link.from) { pending.push(link.from) }
-      turn = Turn { step: link.step, cost: @cost(to) - @cost(link.from), to }
+      turn = Turn { hop: link.hop, cost: @cost(to) - @cost(link.from), to }
       turns.get_or_insert(link.from, []).push(turn)
     }
   }
@@ -151,7 +178,8 @@ fn Routes.openings(self, favorites: Favorites) -> List<Opening> {
   for root in @roots {
     if @turns.get(root) is some(choices) {
       for turn in choices {
-        openings.push(Opening { root, turn, rank: favorites.rank(turn.step) })
+        :step(step) = turn.hop else panic("only steps lead out of a root")
+        openings.push(Opening { root, turn, rank: favorites.rank(step) })
       }
     } else {
       openings.push(Opening { root, turn: none, rank: favorites.rank(none) })
@@ -163,9 +191,9 @@ fn Routes.openings(self, favorites: Favorites) -> List<Opening> {
 }
 
 // Up to `limit` of the cheapest paths to the goals, none of which may be on the way to another.
-// The favored ones come first, then those that start later, and then they're ordered by the first
-// step where they differ, so it doesn't matter which were merged. Merging can make their number
-// exponential, so the rest are never looked at.
+// Each is given up to its last edit. The favored ones come first, then those that start later, and
+// then they're ordered by the first step where they differ, so it doesn't matter which were merged.
+// Merging can make their number exponential, so the rest are never looked at.
 pub fn Graph.paths<E>(
   self,
   goals: [NodeId],
@@ -181,26 +209,28 @@ pub fn Graph.paths<E>(
   for opening in routes.openings(favorites) {
     if paths.size == limit { break }
 
-    var steps = List<Step>(), at = opening.root
+    var hops = List<Hop>(), at = opening.root
     if opening.turn is some(turn) {
       pace()
-      steps.push(turn.step)
+      hops.push(turn.hop)
       at = turn.to
     }
 
-    // Each turn that's yet to be taken, and how many of `steps` come before it.
+    // Each turn that's yet to be taken, and how many of `hops` come before it.
     var untaken = List<(Turn, Size)>()
     while paths.size < limit {
       if routes.turns.get(at) is some(choices) {
-        for turn in reverse choices { untaken.push((turn, steps.size)) }
+        for turn in reverse choices { untaken.push((turn, hops.size)) }
       } else {
-        paths.push(Path { start: @place(opening.root).position, steps })
+        last_edit = hops.find_last_where(hop => hop is :step(:insert(_) | :delete(_)))
+        size = if last_edit is some(last) { last + 1 } else { 0 }
+        paths.push(@path_from(opening.root, hops[..size], pace))
       }
 
       (turn, shared) = untaken.pop() else break
       pace()
-      steps.truncate(shared)
-      steps.push(turn.step)
+      hops.truncate(shared)
+      hops.push(turn.hop)
       at = turn.to
     }
   }
