@@ -16,9 +16,9 @@ fn search_of(earlier: Str, rest: Str, options: Options = Options {}) -> Search {
   Search.looking_back(tokens_of(earlier), tokens_of(rest), costs, options)
 }
 
-fn outcome_of(earlier: Str, rest: Str) -> Outcome {
+fn outcome_of(earlier: Str, rest: Str, options: Options = Options {}) -> Outcome {
   var fake = FakeParser { grammar: :balanced, fingerprints: each(Fingerprints.exact, :absent) }
-  var search = search_of(earlier, rest)
+  var search = search_of(earlier, rest, options)
   outcome = with Parser = edit fake { search.run(origin, ample, () => false) }
   expect search.is_finished() and fake.copies.is_empty()
   outcome
@@ -45,6 +45,22 @@ test "a repair can start by inserting before an earlier token, or by deleting on
 test "earlier tokens don't count among the required ones" {
   // Inserting `(` 6 back lets the parser accept seven tokens, but only one of those is required.
   expect outcome_of("()()()", "))") == tied(2, 3, [(0, "i( i("), (0, "i( a) i("), (1, "i( i(")])
+}
+
+test "a repair can edit again from the rejected token on, however far back its last edit was" {
+  outcome = outcome_of("()()", "))", Options { max_repairs: 1 << 56 })
+  :repaired(repairs) = outcome else panic("there are repairs")
+  expect repairs.size == 19 and repairs.all(repair => repair.cost == 2 and repair.reach == 3)
+  expect List.filled_by(5, back => repairs.count(repair => repair.back == back)) == [2, 3, 4, 5, 5]
+
+  // None advances three tokens, since the next is still an earlier one.
+  expect repairs.filter(repair => repair.back == 4).map(repair => repair.steps) == [
+    steps_of("i( i("),
+    steps_of("i( a( i("),
+    steps_of("i( a( a) i("),
+    steps_of("i( a( a) a( a) i("),
+    steps_of("i( a( a) a( a) a) i("),
+  ]
 }
 
 test "the place to resume counts from the rejected token" {

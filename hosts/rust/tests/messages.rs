@@ -133,3 +133,25 @@ fn suggestions_that_leave_different_names_are_both_shown() {
     assert_eq!(messages("let a b = 1;"), [expected]);
     assert_eq!(messages("let a a = 1;"), ["1:7: unexpected `a`\n  try: delete `a`"]);
 }
+
+#[test]
+fn a_second_slip_at_or_just_after_the_rejected_token_is_part_of_the_repair() {
+    let start = "try: at 1:1, insert `while`, keep `f`, keep `(`, keep `a`, keep `,`, keep `b`, \
+                 keep `)`";
+    for (source, rejected, end) in [
+        ("f(a, b) $ < 2 { g(); }", "$", "delete `$`"),
+        ("f(a, b) < $ 2 { g(); }", "<", "keep `<`, delete `$`"),
+        ("f(a, b) < 2 $ { g(); }", "<", "keep `<`, keep `2`, delete `$`"),
+    ] {
+        assert_eq!(messages(source), [format!("1:9: unexpected `{rejected}`\n  {start}, {end}")]);
+    }
+}
+
+#[test]
+fn a_second_slip_three_tokens_after_the_rejected_one_is_the_next_error() {
+    let expected = [
+        "1:9: unexpected `<`\n  try: at 1:1, insert `while`",
+        "1:15: unexpected `$`\n  try: delete `$`",
+    ];
+    assert_eq!(messages("f(a, b) < 2 { $ g(); }"), expected);
+}
