@@ -118,8 +118,19 @@ fn long_case_looking_back(seed: u64) -> Case {
   Case { ..case, tokens, earlier: min(accepted, min(tokens.size, 24)) }
 }
 
+// The same, with one more mistake at the rejected token or just after it. Few tokens are required
+// and many repairs are wanted, so that those whose edits are far apart are listed.
+fn two_slip_case(seed: u64) -> Case {
+  case = long_case_looking_back(seed)
+  var rng = random.new(~seed), rest = copy case.tokens[case.earlier..]
+  options = Options { ..case.options, required: 1 + rng.below(3), max_repairs: 1000 }
+  case.make_mistake(edit rng, edit rest, options.required)
+  Case { ..case, tokens: case.tokens[..case.earlier] + rest, options }
+}
+
 // A test that calls one of these is run on each kind of case that it has.
 fn each_case_looking_back(seed: u64) -> Case {
+  if each(false, true) { return two_slip_case(seed) }
   if each(false, true) { long_case_looking_back(seed) } else { random_case_looking_back(seed) }
 }
 
@@ -166,18 +177,23 @@ fn Case.repairs_after(
     repairs.push(Repair { back, steps, cost, reach })
   }
 
-  // An edit that came after the required tokens would belong to the next error.
-  for at in position..position + @options.required {
+  // An edit that came after the required tokens would belong to the next error, but their count
+  // starts again at the rejected token.
+  for at in position..max(position, @earlier) + @options.required {
+    may_edit = at < position + @options.required or at >= @earlier
     for kind, costs in @costs {
       price = costs.insert else continue
       next = @grammar.next(state, u32(kind)) else continue
-      if path.last() is some(:delete(_)) { continue }
+      if not may_edit or path.last() is some(:delete(_)) { continue }
       repairs.append(@repairs_after(back, path + [Step.insert(u32(kind))], cost + price, next, at))
     }
 
     token = @tokens.get(at) else break
-    price = @costs[token].delete
-    repairs.append(@repairs_after(back, path + [Step.delete(token)], cost + price, state, at + 1))
+    if may_edit {
+      price = @costs[token].delete
+      repairs.append(@repairs_after(back, path + [Step.delete(token)], cost + price, state, at + 1))
+    }
+
     state = @grammar.next(state, token) else break
     path.push(:advance(token))
   }
