@@ -8,7 +8,7 @@ None.
 2. A costlier repair never outranks a cheaper one. At the same cost, the one that gets further comes first.
 3. Each state that the library copies is released exactly once, however the call ends, and isn't used afterward. Cancellation means `is_canceled`. A build with `--cancelable` can leak a copy, and isn't supported.
 4. My own parser state is only ever copied. It's never fed or released.
-5. The cheapest repair isn't missed, and merging loses no repair that I'd have been shown.
+5. A finished search doesn't miss the cheapest repair whose edits are near enough together, with or without fingerprints, and however it was split into runs. Merging loses no repair that I'd have been shown.
 6. The search stops when its budget runs out or I cancel it, and the parser can really continue from the place that it then gives me.
 7. When both searches finish, the first repair with looking back is no costlier than the first without, and at the same cost it gets at least as far.
 8. Favorites only reorder. With no limit on the number of repairs, a finished search gives the same repairs with them as without.
@@ -17,7 +17,8 @@ None.
 ## Other rules
 - Nothing is edited before the first token that the caller gives, and the parser's stack is never unwound. A place to resume is one that suits the state just before the rejected token, and there may be none.
 - A repair may start by deleting an earlier token, or by inserting before one. That costs nothing extra, and `max_repairs` and `extra_cost` cover the one list of all repairs.
-- A repair's edits are fewer than `required` accepted tokens apart. Anything later belongs to the next error. The last edit may be any distance before the rejected token, which is then the first of the required ones.
+- A repair's edits are fewer than `required` accepted tokens apart, but the count starts again at the rejected token. So a repair may edit there, or fewer than `required` accepted tokens on, however far back its previous edit was. Anything later belongs to the next error.
+- The last edit may be any distance before the rejected token, which is then the first of the required ones.
 - Reach, the lookahead and the place to resume count from the rejected token, and a repair's steps from where it starts.
 - A replacement is given as an insertion and then a deletion, and never the other way round.
 - A repair is favored if its first step inserts a favorite, wherever it starts. Its later steps don't count, and nor does deleting a favorite.

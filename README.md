@@ -142,6 +142,7 @@ For no limit, set a count or the budget to `1 << 56`. Anything larger, such as `
 A parser often notices a slip late. In `x = 1;` the `let` is missing, but it's `=` that's rejected. `Search::looking_back` takes any number of earlier tokens, as in the example above, and each repair's `back` says how many tokens before the rejected one its steps begin.
 
 - **Keep an older state.** Run the search with your state from before the first earlier token. If the parser rejects one of them from there, the run fails with `InconsistentParser`. You needn't copy your state at every token: hosts/rust/src/recovery.rs has a second parser that waits behind, and catches up when there's an error.
+- **Edits have to be near each other,** with fewer than `required` accepted tokens between one and the next. That count starts again at the rejected token, so a repair may edit there, or fewer than `required` tokens on, however far back its previous edit was. `f(a, b) < $ 2 { g(); }` gets one repair that inserts `while` and deletes `$`. But two edits among the earlier tokens that are further apart aren't tried, even if they'd be the cheapest repair.
 - **A place to resume** is still for the state just before the rejected token.
 - **It costs budget.** Each earlier token is another place to edit, and each move feeds the earlier tokens again up to its own place, so the work grows with the square of their number. About 20 is a good start. The table has the tokens fed and the time for a whole search with the sample checker's parser.
 
@@ -187,7 +188,7 @@ Dozens of repairs can fit one error, and the likely one may be left out. `search
 - After `Canceled` or `OutOfBudget` the search isn't finished, and after `NoRepair` it is.
 
 **Only tested.** A search that never found anything would satisfy the proofs.
-- The search finds the best repairs, in the same order with or without merging, `NoRepair` is right, and the place to resume is the first that works. These are compared with a model that tries every sequence of steps, on random grammars: up to a cost of 4 on short inputs, and up to 2 on inputs of up to 400 tokens, with up to 10 required. Looking back is compared up to a cost of 3 with 5 earlier tokens, and up to 2 with 24. Examples cover larger costs, counts and distances.
+- The search finds the best repairs, in the same order with or without merging, `NoRepair` is right, and the place to resume is the first that works. These are compared with a model that tries every sequence of steps whose edits are near enough together, on random grammars: up to a cost of 4 on short inputs, and up to 2 on inputs of up to 400 tokens, with up to 10 required. Looking back is compared up to a cost of 3 with 5 earlier tokens, and up to 2 with 24. Examples cover larger costs, counts and distances.
 - Favorites only reorder. With no limit, a finished search gives the same repairs with them as without. With one, it gives the start of that whole list, with or without fingerprints, and however it's split into runs. They change no place to resume. The random grammars have up to three favorites, and one example has a million.
 - When both searches finish, looking back never makes the first repair costlier, or get less far at the same cost. An earlier token that's rejected always fails the run.
 - Merging never makes a whole search feed more, and nothing costlier is tried once there are `max_repairs`. Time and memory stay in proportion to the tokens that are fed, with up to 250,000 repairs.

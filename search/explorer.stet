@@ -58,7 +58,8 @@ pub fn Explorer.new(input: Input) -> Explorer {
 
   insertions.sort_by(insertion => insertion.cost)
   moves = Heap.of([Move { cost: 0, action: :start }], comes_before)
-  Explorer { insertions, graph: Graph.new(), moves, shortlist: Shortlist.new() }
+  graph = Graph.new(input.tokens[..input.failure])
+  Explorer { insertions, graph, moves, shortlist: Shortlist.new() }
 }
 
 // Whether no move that's left could improve the proposals.
@@ -250,7 +251,8 @@ fn Explorer.search_after(
 
 // Feeds the input from a new node until the repair is complete, the parser rejects a token or the
 // path merges with another. Edits are queued at each node on the way, until the required number of
-// tokens have been accepted. If those were earlier tokens, the repair still has further to go.
+// tokens have been accepted. If those were earlier tokens, none is queued until the point of
+// failure, where the count starts again.
 fn Explorer.advance_from(
   edit self,
   start: NodeId,
@@ -259,6 +261,7 @@ fn Explorer.advance_from(
   pace: fn() fails Canceled,
 ) {
   require @graph.place(start).position <= input.tokens.size
+  require @graph.failure() == input.failure and @graph.place(start).counts_from(input.failure)
 
   claim if succeeds { Parser.feed.calls.size == @work - old @work }
 
@@ -276,11 +279,18 @@ fn Explorer.advance_from(
 
   cost = @graph.cost(start)
   var node = start
-  while @graph.place(node).accepted < input.options.required {
+  while @graph.place(node).accepted < input.options.required
+      or @graph.place(node).position < input.failure {
     invariant Parser.feed.calls.size == @work - old @work
     invariant @graph.place(node).position == from.position + accepted_tokens().size
     invariant @graph.place(node).position <= input.tokens.size
-    invariant @graph.place(node).accepted == from.accepted + accepted_tokens().size
+    invariant @graph.place(node).accepted <= from.accepted + accepted_tokens().size
+    invariant @graph.failure() == input.failure and @graph.place(node).counts_from(input.failure)
+
+    if @graph.place(node).accepted >= input.options.required {
+      node = @hop_to_failure(node, scratch, input, pace) else return
+      continue
+    }
 
     next = input.tokens.get(@graph.place(node).position)
     is_accepted = scratch.feed(next, pace) catch e { @stop_at(node, e) }
@@ -296,14 +306,28 @@ fn Explorer.advance_from(
     node = @graph.add_hop(node, :step(:advance(token)), cost, scratch.fingerprint()) else return
   }
 
-  target = input.target(input.failure)
-  limit = max(target, input.horizon())
+  limit = input.horizon()
   position = min(@graph.place(node).position, limit)
   stop = scratch.parse(input.tokens, position, limit, pace) catch e { @stop_at(node, e) }
   @work += min(stop + 1, limit) - position
-  if stop >= target {
-    @offer(Goal { node, cost, reach: min(stop, input.horizon()) }, input)
-  }
+  @offer(Goal { node, cost, reach: stop }, input)
+}
+
+// Feeds the earlier tokens that are left, and returns the node at the point of failure. Returns
+// none if the parser rejects one, or if another path got there first.
+fn Explorer.hop_to_failure(
+  edit self,
+  from: NodeId,
+  scratch: Scratch,
+  input: Input,
+  pace: fn() fails Canceled,
+) -> NodeId? {
+  position = @graph.place(from).position
+  stop = scratch.parse(input.tokens, position, input.failure, pace) catch e { @stop_at(from, e) }
+  @work += min(stop + 1, input.failure) - position
+  if stop < input.failure { return none }
+
+  @graph.add_hop(from, :to_failure, @graph.cost(from), scratch.fingerprint())
 }
 
 fn Explorer.offer(edit self, goal: Goal, input: Input) {

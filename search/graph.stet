@@ -14,6 +14,11 @@ pub data Place {
   follows_deletion: Bool = false,
 }
 
+// None of the tokens that it counts as accepted is an earlier one, unless it's still among those.
+pub fn Place.counts_from(self, failure: Size) -> Bool {
+  @position < failure or @position - @accepted >= failure
+}
+
 // A way from one node to the next.
 pub type Hop =
   | step(Step)
@@ -59,6 +64,7 @@ pub type Graph { earlier: List<Token>, nodes: List<Node>, by_state: Map<(Place, 
 // `earlier` is the input up to the point of failure.
 pub fn Graph.new(earlier: [Token] = []) -> Graph { Graph { earlier, nodes: [], by_state: Map() } }
 
+pub fn Graph.failure(self) -> Size { @earlier.size }
 pub fn Graph.place(self, node: NodeId) -> Place { @nodes[node].place }
 pub fn Graph.cost(self, node: NodeId) -> Int { @nodes[node].cost }
 
@@ -76,7 +82,7 @@ pub fn Graph.add_root(edit self, position: Size, fingerprint: u64?) -> NodeId {
 // in order of cost, so that the first way to a node is a cheapest one.
 pub fn Graph.add_hop(edit self, from: NodeId, hop: Hop, cost: Int, fingerprint: u64?) -> NodeId? {
   // A path is merged only if, and whenever, it's at the same place and state as an earlier one.
-  spec reached = (old self).place(from).after(hop, (old @earlier).size)
+  spec reached = (old self).place(from).after(hop, (old self).failure())
   claim (result is none)
     == (fingerprint is not none
       and any node in old @nodes { node.place == reached and node.fingerprint == fingerprint })
@@ -88,7 +94,7 @@ pub fn Graph.add_hop(edit self, from: NodeId, hop: Hop, cost: Int, fingerprint: 
   }
 
   link = Link { from, hop }
-  place = @place(from).after(hop, @earlier.size)
+  place = @place(from).after(hop, @failure())
   added = @nodes.size
   if fingerprint is some(state) {
     known = @by_state.get_or_insert((place, state), added)
@@ -130,7 +136,7 @@ fn Graph.path_from<E>(self, root: NodeId, hops: [Hop], pace: fn() fails E) -> Pa
       }
     }
 
-    place = place.after(hop, @earlier.size)
+    place = place.after(hop, @failure())
   }
 
   Path { start: @place(root).position, steps }
