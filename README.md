@@ -149,8 +149,8 @@ A parser often notices a slip late. In `x = 1;` the `let` is missing, but it's `
 | Earlier tokens | One `)` is missing | Four are missing |
 |-|-|-|
 | 0 | 500, in 0.2 ms | 700, in 0.2 ms |
-| 20 | 1,700, in 0.3 ms | 25,000, in 5 ms |
-| 100 | 10,000, in 1 ms | 350,000, in 35 ms |
+| 20 | 1,400, in 0.3 ms | 23,000, in 5 ms |
+| 100 | 10,000, in 1 ms | 340,000, in 35 ms |
 | 1,000 | 770,000, in 50 ms | over 10 million |
 
 - **A budget that was enough may not be now.** Every cheaper edit is tried at every place before a costlier one, though the nearest places go first. After `OutOfBudget` you can search again with `Search::new`, as the sample checker does.

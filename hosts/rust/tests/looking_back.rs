@@ -1,0 +1,66 @@
+//! What it costs to look back, with the sample checker's parser.
+use stet_repair::stet::{BoxError, Limits};
+use stet_repair::{Options, Outcome, Parser, Search};
+use tiny::{copies::Copies, grammar::State, lexer::lex, lexer::Kind, recovery::costs};
+
+struct Counting<'a> {
+    copies: Copies<'a>,
+    has_fingerprints: bool,
+    feeds: usize,
+}
+
+impl Parser for Counting<'_> {
+    fn copy_state(&mut self, id: u64) -> Result<u64, BoxError> {
+        self.copies.copy_state(id)
+    }
+
+    fn feed(&mut self, id: u64, token: Option<u32>) -> Result<bool, BoxError> {
+        self.feeds += 1;
+        self.copies.feed(id, token)
+    }
+
+    fn release(&mut self, id: u64) -> Result<(), BoxError> {
+        self.copies.release(id)
+    }
+
+    fn fingerprint(&self, id: u64) -> Result<Option<u64>, BoxError> {
+        Ok(self.copies.fingerprint(id)?.filter(|_| self.has_fingerprints))
+    }
+}
+
+/// How many tokens a whole search feeds, if it looks back at the last `count` of `accepted`.
+fn feeds(accepted: &str, count: usize, rest: &str, has_fingerprints: bool) -> usize {
+    let numbers = |text| lex(text).iter().map(|token| token.kind as u32).collect::<Vec<_>>();
+    let accepted = numbers(accepted);
+    let (before, earlier) = accepted.split_at(accepted.len() - count);
+    let mut state = State::start();
+    assert!(before.iter().all(|&token| state.feed(Some(Kind::from_number(token)))));
+
+    let mut search =
+        Search::looking_back(earlier, &numbers(rest), &costs(), &Options::default()).unwrap();
+    let mut parser = Counting { copies: Copies::of(&state), has_fingerprints, feeds: 0 };
+    let outcome = search.run(Copies::ORIGIN, 1 << 56, || Ok(false), &mut parser);
+    assert!(matches!(outcome, Ok(Outcome::Repaired(_))), "{outcome:?}");
+    parser.feeds
+}
+
+#[test]
+fn the_tokens_that_are_fed_are_as_the_readme_says() {
+    let correct = "let x = f(a + 1, b) * 2;\n".repeat(100);
+    let one = [(0, 500), (20, 1_400), (100, 10_000), (1_000, 770_000)];
+    let four = [(0, 700), (20, 23_000), (100, 340_000)];
+    for (unclosed, column) in [("let x = f(a + 1, b * 2", &one[..]), ("let x = ((((1", &four[..])] {
+        for &(count, figure) in column {
+            let fed = feeds(&format!("{correct}{unclosed}"), count, &format!(";{correct}"), true);
+            assert!(fed.abs_diff(figure) <= figure / 20, "{fed} for {count} before `{unclosed}`");
+        }
+    }
+}
+
+#[test]
+fn the_tokens_between_a_far_edit_and_the_rejected_one_take_no_memory() {
+    // A `(` fits before each of a thousand numbers, and none of those paths is merged.
+    let sum = format!("let x = 1{}", " + 1".repeat(999));
+    let fed = Limits::new().memory(10 << 20).run(|| feeds(&sum, 2_000, ");", false));
+    assert!(fed > 1_000_000);
+}
