@@ -5,11 +5,18 @@ pub mod lexer;
 pub mod messages;
 pub mod recovery;
 
+use std::error::Error;
+
 /// Enough for several edits in one place.
 pub const BUDGET: usize = 100_000;
 
 /// Returns a message for each syntax error.
-pub fn check(source: &str, budget: usize) -> Result<Vec<String>, Box<dyn std::error::Error>> {
+pub fn check(source: &str, budget: usize) -> Result<Vec<String>, Box<dyn Error>> {
+    check_all(source, budget)
+}
+
+/// Returns a message for each syntax error, however many there are.
+pub fn check_all(source: &str, budget: usize) -> Result<Vec<String>, Box<dyn Error>> {
     let tokens = lexer::lex(source);
     let errors = recovery::find_errors(&tokens, budget)?;
     Ok(errors.iter().map(|error| messages::describe(error, &tokens)).collect())

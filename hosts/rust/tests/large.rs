@@ -2,7 +2,8 @@
 use std::time::{Duration, Instant};
 use stet_repair::{stet, Options, Outcome, Search, Step, TokenCosts};
 use tiny::{
-    check, copies::Copies, grammar::State, lexer::lex, lexer::Kind, recovery::costs, BUDGET,
+    check, check_all, copies::Copies, grammar::State, lexer::lex, lexer::Kind, recovery::costs,
+    BUDGET,
 };
 
 #[test]
@@ -11,7 +12,7 @@ fn a_million_tokens_with_a_thousand_errors() {
     let expected = (1..=1000).map(|n| n * 72).map(|line| {
         format!("{line}:23: unexpected `;`\n  try: insert `)`\n  try: at {line}:20, insert `)`")
     });
-    assert_eq!(check(&block.repeat(1000), BUDGET).unwrap(), expected.collect::<Vec<_>>());
+    assert_eq!(check_all(&block.repeat(1000), BUDGET).unwrap(), expected.collect::<Vec<_>>());
 }
 
 #[test]

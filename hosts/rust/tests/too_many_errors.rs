@@ -1,6 +1,7 @@
 //! The checker reports 100 errors at most, and says so if there are more.
 use std::time::{Duration, Instant};
 use std::{fs, path::Path, process::Command};
+use tiny::{check, check_all};
 
 const LAST_LINE: &str = "too many errors, so the rest isn't checked";
 
@@ -38,4 +39,32 @@ fn a_file_that_is_full_of_errors_takes_seconds() {
         assert_eq!(found.matches(": unexpected `").count(), 100);
         assert_eq!(found.lines().last(), Some(LAST_LINE));
     }
+}
+
+#[test]
+fn any_file_gets_its_first_hundred_errors_and_is_told_of_any_more() {
+    // Some of these are repaired, some are skipped, and some can end the checking.
+    let lines = ["f();", "let x 1;", "x = 1;", "f(a) < $ 2 { }", "while x {", "}", "$$$$$$$$$"];
+    let ends = ["", "f()", "f((((((((", "$$$$$$$$$"];
+    let mut seed = 1_u64;
+    let mut below = |count: usize| {
+        seed = seed.wrapping_mul(6364136223846793005).wrapping_add(1442695040888963407);
+        (seed >> 33) as usize % count
+    };
+
+    let mut counts = Vec::new();
+    for size in (200..440).step_by(8) {
+        let mut source: Vec<_> = (0..size).map(|_| lines[below(lines.len())]).collect();
+        source.push(ends[below(ends.len())]);
+        let (source, budget) = (source.join("\n"), [0, 200, 2000][below(3)]);
+
+        let mut expected = check_all(&source, budget).unwrap();
+        counts.push(expected.len());
+        if expected.len() > 100 {
+            expected.truncate(100);
+            expected.push(LAST_LINE.to_string());
+        }
+        assert_eq!(check(&source, budget).unwrap(), expected, "{source}");
+    }
+    assert!(counts.iter().any(|&n| n < 100) && counts.iter().any(|&n| n > 100), "{counts:?}");
 }
