@@ -13,6 +13,7 @@ None.
 7. When both searches finish, the first repair with looking back is no costlier than the first without, and at the same cost it gets at least as far.
 8. Favorites only reorder. With no limit on the number of repairs, a finished search gives the same repairs with them as without.
 9. With a limit, a finished search gives the start of that whole list, with or without fingerprints, and however it was split into runs.
+10. The checker never passes a file that has an error, and says so whenever it leaves the rest unchecked.
 
 ## Other rules
 - Nothing is edited before the first token that the caller gives, and the parser's stack is never unwound. A place to resume is one that suits the state just before the rejected token, and there may be none.
@@ -40,5 +41,6 @@ None.
 - A suggestion that starts earlier begins with the line and column of the token where it starts.
 - It leaves out a suggestion that would give the same tokens, spelled the same, as one above it, and shows no other in its place. An inserted name or number is only the same as another that's inserted.
 - If looking back uses up the budget with no repair, or uses up its 10 seconds, it searches once more without looking back, with a fresh budget and 10 seconds more.
+- It reports the first 100 errors just as it would with no limit. If it then finds another, it searches for no repair, prints "too many errors, so the rest isn't checked", and exits with 1. The library has no such limit.
 - It names no favorites.
 - Its time on a correct file follows the file's length, however deep the nesting.

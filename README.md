@@ -3,7 +3,7 @@
 A library that finds the smallest repairs for a syntax error, for a parser written in Rust. Your parser keeps its grammar, and offers a few callbacks. From the point of failure, or from some tokens before it, the library tries insertions, deletions and ordinary advances in order of cost, and merges searches that reach the same state. It returns a few ranked repairs, or a place to resume if its budget runs out.
 
 ## Try it
-hosts/rust/ is a syntax checker for a tiny language. Its src/copies.rs and src/recovery.rs are the parts to copy.
+hosts/rust/ is a syntax checker for a tiny language. Its src/copies.rs and src/recovery.rs are the parts to copy. It reports a file's first 100 errors, and says so if there are more.
 
 ```sh
 stet build --lib rust repair.stet -o dist/rust
@@ -136,7 +136,7 @@ For no limit, set a count or the budget to `1 << 56`. Anything larger, such as `
 - **Copies.** At most two are alive at once, and none after `run` ends, even if a callback returns an error or panics.
 - **Don't build with `--cancelable`.** That adds `time` and `stop_when` to `stet::Limits`, and a run that they stop can leave one copy unreleased. Test your deadline or your flag in `is_canceled`, which never does.
 - **Fingerprints.** If two different states have the same one, repairs may be missed, or the run may fail with `InconsistentParser`. You won't be given one that doesn't work.
-- **Speed.** With the sample checker, using up a budget of 100,000 takes about 20 ms, and more if the state is deep. A million tokens with a thousand errors take 0.6 s, and with ten thousand 9 s. Without looking back, those would take 0.4 s and 3 s, mostly because each search copies the rest of the input. Each run goes over all the ties that were found so far, so a thousand short runs over half a million unmerged ties take 13 s.
+- **Speed.** With the sample checker, using up a budget of 100,000 takes about 20 ms, and more if the state is deep. If its limit of 100 errors is lifted, a million tokens with a thousand errors take 0.6 s, and with ten thousand 9 s. Without looking back, those would take 0.4 s and 3 s, mostly because each search copies the rest of the input. Each run goes over all the ties that were found so far, so a thousand short runs over half a million unmerged ties take 13 s.
 
 ## Look back
 A parser often notices a slip late. In `x = 1;` the `let` is missing, but it's `=` that's rejected. `Search::looking_back` takes any number of earlier tokens, as in the example above, and each repair's `back` says how many tokens before the rejected one its steps begin.

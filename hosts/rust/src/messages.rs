@@ -3,6 +3,8 @@ use crate::{lexer::Kind, lexer::Token, recovery::SyntaxError};
 use std::collections::HashSet;
 use stet_repair::{Outcome, Repair, Step};
 
+pub const TOO_MANY: &str = "too many errors, so the rest isn't checked";
+
 /// An error, and a line for each suggestion.
 pub fn describe(error: &SyntaxError, tokens: &[Token]) -> String {
     let rest = &tokens[error.position..];

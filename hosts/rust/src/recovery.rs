@@ -10,6 +10,12 @@ pub struct SyntaxError {
     pub outcome: Outcome,
 }
 
+pub struct Findings {
+    pub errors: Vec<SyntaxError>,
+    /// The parser met one more error than the limit, and stopped there.
+    pub has_more: bool,
+}
+
 /// Punctuation is easily forgotten or doubled, so it's cheaper to edit than words are.
 pub fn costs() -> [TokenCosts; Kind::ALL.len()] {
     Kind::ALL.map(|kind| match kind {
@@ -27,8 +33,12 @@ const TIME_PER_SEARCH: Duration = Duration::from_secs(10);
 /// How many tokens before the rejected one a repair may start.
 const LOOK_BACK: usize = 20;
 
-/// `budget` is for each search.
-pub fn find_errors(tokens: &[Token], budget: usize) -> Result<Vec<SyntaxError>, Box<dyn Error>> {
+/// Searches for the repairs of the first `limit` errors. `budget` is for each search.
+pub fn find_errors(
+    tokens: &[Token],
+    budget: usize,
+    limit: usize,
+) -> Result<Findings, Box<dyn Error>> {
     let numbers: Vec<u32> = tokens.iter().map(|token| token.kind as u32).collect();
     let mut errors = Vec::new();
 
@@ -36,6 +46,10 @@ pub fn find_errors(tokens: &[Token], budget: usize) -> Result<Vec<SyntaxError>, 
     // So a second parser waits after the last edit or skip, and catches up when there's an error.
     let mut behind = Cursor { tokens, state: State::start(), next: 0 };
     while let Some(failed) = behind.clone().parse_to_error() {
+        if errors.len() == limit {
+            return Ok(Findings { errors, has_more: true });
+        }
+
         let position = failed.next;
         behind.catch_up(position.saturating_sub(LOOK_BACK));
         let (earlier, rest) = (&numbers[behind.next..position], &numbers[position..]);
@@ -50,7 +64,7 @@ pub fn find_errors(tokens: &[Token], budget: usize) -> Result<Vec<SyntaxError>, 
             break;
         }
     }
-    Ok(errors)
+    Ok(Findings { errors, has_more: false })
 }
 
 /// `state` is from before the first of the `earlier` tokens.
