@@ -42,5 +42,6 @@ None.
 - It leaves out a suggestion that would give the same tokens, spelled the same, as one above it, and shows no other in its place. An inserted name or number is only the same as another that's inserted.
 - If looking back uses up the budget with no repair, or uses up its 10 seconds, it searches once more without looking back, with a fresh budget and 10 seconds more.
 - It reports the first 100 errors just as it would with no limit. If it then finds another, it searches for no repair, prints "too many errors, so the rest isn't checked", and exits with 1. The library has no such limit.
+- One byte order mark (U+FEFF) as the file's very first character is skipped, and takes no column. Anywhere else it's an unknown character.
 - It names no favorites.
 - Its time on a correct file follows the file's length, however deep the nesting.

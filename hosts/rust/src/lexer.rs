@@ -74,6 +74,8 @@ pub struct Token<'a> {
 }
 
 pub fn lex(source: &str) -> Vec<Token<'_>> {
+    // Some editors begin every file with a byte order mark.
+    let source = source.strip_prefix('\u{feff}').unwrap_or(source);
     let is_word = |c: char| c.is_alphanumeric() || c == '_';
     let mut tokens = Vec::new();
     for (line, mut rest) in (1..).zip(source.lines()) {
