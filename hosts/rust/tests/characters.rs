@@ -1,5 +1,5 @@
 //! How the checker reads characters that aren't ASCII.
-use tiny::{check, BUDGET};
+use tiny::{check, lexer::lex, lexer::Kind, BUDGET};
 
 fn messages(source: &str) -> Vec<String> {
     check(source, BUDGET).unwrap()
@@ -37,5 +37,26 @@ fn a_combining_mark_outside_a_name_is_unknown() {
     for (source, place) in [("let x = 1;\u{301}", "1:11"), ("let x = 1\u{301};", "1:10")] {
         let expected = format!("{place}: unexpected `\u{301}`\n  try: delete `\u{301}`");
         assert_eq!(messages(source), [expected]);
+    }
+}
+
+/// Whether a character that's no letter or digit is a combining mark, by Rust's own Unicode tables.
+/// Rust escapes one only if it has nothing before it to combine with, apart from five spacing marks.
+fn combines(c: char) -> bool {
+    (c.escape_debug().len() > 1 && format!("a{c}").escape_debug().count() == 2)
+        || matches!(c, '\u{f3e}' | '\u{f3f}' | '\u{1ce1}' | '\u{1cf7}' | '\u{abec}')
+}
+
+#[test]
+fn every_combining_mark_continues_a_name_and_nothing_else() {
+    let kinds = |text: String| lex(&text).iter().map(|token| token.kind).collect::<Vec<_>>();
+    for c in ('\0'..=char::MAX).filter(|&c| !c.is_alphanumeric() && c != '_') {
+        assert_eq!(kinds(format!("a{c}b{c}{c}")) == [Kind::Name], combines(c), "{c:?}");
+        if combines(c) {
+            for before in ["", "a ", "1", "1a", "$", "a\n"] {
+                let expected = [kinds(before.to_string()), vec![Kind::Unknown, Kind::Name]];
+                assert_eq!(kinds(format!("{before}{c}b")), expected.concat(), "{before:?} {c:?}");
+            }
+        }
     }
 }
