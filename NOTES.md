@@ -43,5 +43,6 @@ None.
 - If looking back uses up the budget with no repair, or uses up its 10 seconds, it searches once more without looking back, with a fresh budget and 10 seconds more.
 - It reports the first 100 errors just as it would with no limit. If it then finds another, it searches for no repair, prints "too many errors, so the rest isn't checked", and exits with 1. The library has no such limit.
 - One byte order mark (U+FEFF) as the file's very first character is skipped, and takes no column. Anywhere else it's an unknown character.
+- A combining mark (Unicode 17's category M) inside a name, or at its end, is part of that name. So a keyword with a mark after it is a name, as it is if its last letter and the mark are one character. Anywhere else a mark is unknown, unless Unicode also counts it as alphabetic. Columns count characters, marks included.
 - It names no favorites.
 - Its time on a correct file follows the file's length, however deep the nesting.

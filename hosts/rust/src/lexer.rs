@@ -1,4 +1,5 @@
 //! Splits source text into tokens.
+use crate::marks::is_combining_mark;
 
 /// A kind of token. The library knows each by its number, which is its index in `Kind::ALL`.
 #[derive(Clone, Copy, Debug, Eq, Hash, PartialEq)]
@@ -56,12 +57,16 @@ impl Kind {
             kind
         } else if text.chars().all(|c| c.is_ascii_digit()) {
             Number
-        } else if text.starts_with(|c: char| c.is_alphabetic() || c == '_') {
+        } else if text.starts_with(begins_name) {
             Name
         } else {
             Unknown
         }
     }
+}
+
+fn begins_name(c: char) -> bool {
+    c.is_alphabetic() || c == '_'
 }
 
 /// A token, and where it begins. Lines and columns count from 1.
@@ -77,11 +82,14 @@ pub fn lex(source: &str) -> Vec<Token<'_>> {
     // Some editors begin every file with a byte order mark.
     let source = source.strip_prefix('\u{feff}').unwrap_or(source);
     let is_word = |c: char| c.is_alphanumeric() || c == '_';
+    let is_in_name = |c: char| is_word(c) || (!c.is_ascii() && is_combining_mark(c));
     let mut tokens = Vec::new();
     for (line, mut rest) in (1..).zip(source.lines()) {
         let mut column = 1;
         while let Some(first) = rest.chars().next() {
-            let size = if is_word(first) {
+            let size = if begins_name(first) {
+                rest.find(|c| !is_in_name(c)).unwrap_or(rest.len())
+            } else if is_word(first) {
                 rest.find(|c| !is_word(c)).unwrap_or(rest.len())
             } else {
                 first.len_utf8()

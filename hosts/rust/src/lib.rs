@@ -2,6 +2,7 @@
 pub mod copies;
 pub mod grammar;
 pub mod lexer;
+mod marks;
 pub mod messages;
 pub mod recovery;
 
