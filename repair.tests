@@ -332,3 +332,15 @@ fn feeds_with(fingerprints: Fingerprints) -> Int {
 }
 
 test "merging saves most of the work" { expect 10 * feeds_with(:exact) < feeds_with(:absent) }
+
+test "a finished search whose next run is canceled is unfinished, until a run returns its repairs"
+    with Parser = FakeParser { grammar: :balanced } {
+  var costs = copy unit_costs
+  costs[tokens_of(")")[0]].delete = 2
+  var search = Search.new(tokens_of(")" + "()".repeat(100)), costs, Options {})
+  expected = Outcome.repaired([Repair { steps: steps_of("i("), cost: 1, reach: 202 }])
+  expect search.run(origin, ample, () => false) == expected and search.is_finished()
+  expect search.run(origin, ample, () => true) == :canceled and not search.is_finished()
+  expect search.run(origin, 0, () => false) == expected and search.is_finished()
+  expect Parser.copies.is_empty()
+}

@@ -69,8 +69,9 @@ pub fn Grammar.can_end(self, state: State) -> Bool {
 // The id of the caller's own state.
 pub const origin: StateId = 0
 
-// `colliding` gives every state the same one.
-pub type Fingerprints = exact | absent | colliding
+// `colliding` gives every state the same one. The last two give an exact one only to the states
+// that have an even, or an odd, number of parentheses open.
+pub type Fingerprints = exact | absent | colliding | at_even_depths | at_odd_depths
 
 pub data FakeParser {
   grammar: Grammar = :arithmetic,
@@ -123,10 +124,13 @@ pub FakeParser is Parser {
 
   fn fingerprint(self, state: StateId) -> u64? {
     current = @usable_copy(state)
+    exact = u64(current.depth * 256 + current.mode).rotate_left(@rotation % 64)
     match @fingerprints {
-      :exact => u64(current.depth * 256 + current.mode).rotate_left(@rotation % 64)
+      :exact => exact
       :absent => none
       :colliding => 0
+      :at_even_depths => if current.depth % 2 == 0 { exact } else { none }
+      :at_odd_depths => if current.depth % 2 == 1 { exact } else { none }
     }
   }
 }

@@ -63,6 +63,38 @@ test "a repair can edit again from the rejected token on, however far back its l
   ]
 }
 
+test "a parser that has fingerprints for only some states gets the same repairs" {
+  Parser.fingerprints = each(Fingerprints.at_even_depths, :at_odd_depths)
+  options = Options { max_repairs: 1 << 56 }
+  var search = search_of("()()", "))", options)
+  outcome = search.run(origin, ample, () => false)
+  expect outcome is :repaired(repairs) and repairs.size == 19
+  expect outcome == outcome_of("()()", "))", options)
+}
+
+test "with no lookahead, a costlier repair can't get further" {
+  expect outcome_of("", ")()())") == :repaired([
+    Repair { steps: steps_of("i("), cost: 1, reach: 5 },
+    Repair { steps: steps_of("i( i("), cost: 2, reach: 7 },
+    Repair { steps: steps_of("i( a) i("), cost: 2, reach: 7 },
+  ])
+
+  expect outcome_of("", ")()())", Options { lookahead: 0 }) == tied(1, 0, [(0, "i(")])
+}
+
+test "with one token required, edits are only apart if the later is at the rejected token" {
+  expect outcome_of("()", "))", Options { required: 1, max_repairs: 1 << 56 }) == :repaired([
+    Repair { back: 0, steps: steps_of("i("), cost: 1, reach: 1 },
+    Repair { back: 1, steps: steps_of("i("), cost: 1, reach: 1 },
+    Repair { back: 2, steps: steps_of("i("), cost: 1, reach: 1 },
+    Repair { back: 0, steps: steps_of("i( i("), cost: 2, reach: 3 },
+    Repair { back: 1, steps: steps_of("i( i("), cost: 2, reach: 3 },
+    Repair { back: 1, steps: steps_of("i( a) i("), cost: 2, reach: 3 },
+    Repair { back: 2, steps: steps_of("i( i("), cost: 2, reach: 3 },
+    Repair { back: 2, steps: steps_of("i( a( a) i("), cost: 2, reach: 3 },
+  ])
+}
+
 test "the place to resume counts from the rejected token" {
   var search = search_of("()", "))()")
   expect search.run(origin, 0, () => false) == :out_of_budget(2) and Parser.copies.is_empty()
