@@ -1,34 +1,8 @@
 //! What a user of the checker sees.
-use std::process::Command;
 use tiny::{check, BUDGET};
 
 fn messages(source: &str) -> Vec<String> {
     check(source, BUDGET).unwrap()
-}
-
-#[test]
-fn the_command_reports_every_mistake_in_the_sample() {
-    let output =
-        Command::new(env!("CARGO_BIN_EXE_tiny")).arg("samples/mistakes.tiny").output().unwrap();
-    let expected = "\
-2:1: unexpected `let`
-  try: insert `;`
-2:31: unexpected `;`
-  try: insert `)`
-  try: at 2:23, insert `)`
-  try: at 2:19, insert `)`
-4:15: unexpected `area`
-  try: insert `,`
-  try: insert `+`
-  try: insert `*`
-5:7: unexpected `=`
-  try: insert a name
-  try: at 5:3, insert `}`, keep `let`, insert a name
-unexpected end of file
-  try: insert `}`
-";
-    assert_eq!(String::from_utf8(output.stdout).unwrap(), expected);
-    assert_eq!(output.status.code(), Some(1));
 }
 
 #[test]

@@ -1,17 +1,17 @@
 //! The checker reports 100 errors at most, and says so if there are more.
+mod common;
+
+use common::run_command_on;
 use std::time::{Duration, Instant};
-use std::{fs, path::Path, process::Command};
 use tiny::{check, check_all};
 
 const LAST_LINE: &str = "too many errors, so the rest isn't checked";
 
 /// What the command prints for a file that has errors.
 fn printed(name: &str, source: &str) -> String {
-    let path = Path::new(env!("CARGO_TARGET_TMPDIR")).join(name);
-    fs::write(&path, source).unwrap();
-    let output = Command::new(env!("CARGO_BIN_EXE_tiny")).arg(path).output().unwrap();
-    assert_eq!(output.status.code(), Some(1));
-    String::from_utf8(output.stdout).unwrap()
+    let printed = run_command_on(name, source);
+    assert_eq!(printed.code, 1);
+    printed.stdout
 }
 
 #[test]
