@@ -58,8 +58,7 @@ pub fn Explorer.new(input: Input) -> Explorer {
 
   insertions.sort_by(insertion => insertion.cost)
   moves = Heap.of([Move { cost: 0, action: :start }], comes_before)
-  graph = Graph.new(input.tokens[..input.failure])
-  Explorer { insertions, graph, moves, shortlist: Shortlist.new() }
+  Explorer { insertions, graph: Graph.new(), moves, shortlist: Shortlist.new() }
 }
 
 // Whether no move that's left could improve the proposals.
@@ -76,7 +75,7 @@ pub fn Explorer.proposals(self, input: Input, pace: fn() fails Canceled) -> List
   for tie in @shortlist.best_first {
     room = input.options.max_repairs - proposals.size
     if room == 0 { break }
-    proposals.append(@graph.paths(tie.goals, input.favorites, room, pace))
+    proposals.append(@graph.paths(tie.goals, input, room, pace))
   }
 
   proposals
@@ -178,7 +177,7 @@ fn Explorer.rebuild(
 ) {
   claim if succeeds { Parser.feed.calls.size <= @work - old @work }
 
-  path = @graph.first_path(node, pace)
+  path = @graph.first_path(node, input, pace)
   @work += path.start + path.steps.size
   if not scratch.replay(input.tokens, path, pace) { fail InconsistentParser {} }
 }
@@ -245,7 +244,7 @@ fn Explorer.search_after(
 ) {
   claim if succeeds { Parser.feed.calls.size == @work - old @work }
 
-  node = @graph.add_hop(from, :step(edit_step), cost, scratch.fingerprint()) else return
+  node = @graph.add_hop(from, :step(edit_step), cost, scratch.fingerprint(), input) else return
   @advance_from(node, scratch, input, pace)
 }
 
@@ -261,7 +260,7 @@ fn Explorer.advance_from(
   pace: fn() fails Canceled,
 ) {
   require @graph.place(start).position <= input.tokens.size
-  require @graph.failure() == input.failure and @graph.place(start).counts_from(input.failure)
+  require @graph.place(start).counts_from(input.failure)
 
   claim if succeeds { Parser.feed.calls.size == @work - old @work }
 
@@ -285,7 +284,7 @@ fn Explorer.advance_from(
     invariant @graph.place(node).position == from.position + accepted_tokens().size
     invariant @graph.place(node).position <= input.tokens.size
     invariant @graph.place(node).accepted <= from.accepted + accepted_tokens().size
-    invariant @graph.failure() == input.failure and @graph.place(node).counts_from(input.failure)
+    invariant @graph.place(node).counts_from(input.failure)
 
     if @graph.place(node).accepted >= input.options.required {
       node = @hop_to_failure(node, scratch, input, pace) else return
@@ -303,7 +302,8 @@ fn Explorer.advance_from(
       return
     }
 
-    node = @graph.add_hop(node, :step(:advance(token)), cost, scratch.fingerprint()) else return
+    node =
+      @graph.add_hop(node, :step(:advance(token)), cost, scratch.fingerprint(), input) else return
   }
 
   limit = input.horizon()
@@ -327,7 +327,7 @@ fn Explorer.hop_to_failure(
   @work += min(stop + 1, input.failure) - position
   if stop < input.failure { return none }
 
-  @graph.add_hop(from, :to_failure, @graph.cost(from), scratch.fingerprint())
+  @graph.add_hop(from, :to_failure, @graph.cost(from), scratch.fingerprint(), input)
 }
 
 fn Explorer.offer(edit self, goal: Goal, input: Input) {

@@ -2,7 +2,8 @@
 // states, since any of them can be rebuilt by replaying a path.
 
 import ./favorites { Favorites }
-import ./steps { Path, Step, Token }
+import ./input { Input }
+import ./steps { Path, Step }
 
 // Where a path has got to, apart from the parser's state.
 pub data Place {
@@ -51,7 +52,7 @@ type Node {
   merged: List<Link> = [],
 }
 
-pub type Graph { earlier: List<Token>, nodes: List<Node>, by_state: Map<(Place, u64), NodeId> }
+pub type Graph { nodes: List<Node>, by_state: Map<(Place, u64), NodeId> }
   // `by_state` finds a node by its place and its whole fingerprint.
   claim every (place, state), node in @by_state {
     node < @nodes.size and @nodes[node].place == place and @nodes[node].fingerprint == state
@@ -61,10 +62,8 @@ pub type Graph { earlier: List<Token>, nodes: List<Node>, by_state: Map<(Place, 
     if node.fingerprint is some(state) { @by_state.has((node.place, state)) }
   }
 
-// `earlier` is the input up to the point of failure.
-pub fn Graph.new(earlier: [Token] = []) -> Graph { Graph { earlier, nodes: [], by_state: Map() } }
+pub fn Graph.new() -> Graph { Graph { nodes: [], by_state: Map() } }
 
-pub fn Graph.failure(self) -> Size { @earlier.size }
 pub fn Graph.place(self, node: NodeId) -> Place { @nodes[node].place }
 pub fn Graph.cost(self, node: NodeId) -> Int { @nodes[node].cost }
 
@@ -80,9 +79,16 @@ pub fn Graph.add_root(edit self, position: Size, fingerprint: u64?) -> NodeId {
 // Records a hop that brings a path's total to `cost`, and returns the node that it leads to.
 // Returns none if that was already reached, and so needs no more searching. Hops have to be added
 // in order of cost, so that the first way to a node is a cheapest one.
-pub fn Graph.add_hop(edit self, from: NodeId, hop: Hop, cost: Int, fingerprint: u64?) -> NodeId? {
+pub fn Graph.add_hop(
+  edit self,
+  from: NodeId,
+  hop: Hop,
+  cost: Int,
+  fingerprint: u64?,
+  input: Input,
+) -> NodeId? {
   // A path is merged only if, and whenever, it's at the same place and state as an earlier one.
-  spec reached = (old self).place(from).after(hop, (old self).failure())
+  spec reached = (old self).place(from).after(hop, input.failure)
   claim (result is none)
     == (fingerprint is not none
       and any node in old @nodes { node.place == reached and node.fingerprint == fingerprint })
@@ -94,7 +100,7 @@ pub fn Graph.add_hop(edit self, from: NodeId, hop: Hop, cost: Int, fingerprint: 
   }
 
   link = Link { from, hop }
-  place = @place(from).after(hop, @failure())
+  place = @place(from).after(hop, input.failure)
   added = @nodes.size
   if fingerprint is some(state) {
     known = @by_state.get_or_insert((place, state), added)
@@ -109,7 +115,7 @@ pub fn Graph.add_hop(edit self, from: NodeId, hop: Hop, cost: Int, fingerprint: 
 }
 
 // The path by which a node was first reached.
-pub fn Graph.first_path<E>(self, node: NodeId, pace: fn() fails E) -> Path {
+pub fn Graph.first_path<E>(self, node: NodeId, input: Input, pace: fn() fails E) -> Path {
   var hops = List<Hop>(), at = node
   while @nodes[at].first is some(link) {
     pace()
@@ -118,25 +124,25 @@ pub fn Graph.first_path<E>(self, node: NodeId, pace: fn() fails E) -> Path {
   }
 
   hops.reverse()
-  @path_from(at, hops, pace)
+  @path_from(at, hops, input, pace)
 }
 
 // Spells out the steps of these hops.
-fn Graph.path_from<E>(self, root: NodeId, hops: [Hop], pace: fn() fails E) -> Path {
+fn Graph.path_from<E>(self, root: NodeId, hops: [Hop], input: Input, pace: fn() fails E) -> Path {
   var steps = List<Step>(), place = @place(root)
   steps.reserve(hops.size)
   for hop in hops {
     match hop {
       :step(step) => steps.push(step)
       :to_failure => {
-        for token in @earlier[place.position..] {
+        for token in input.tokens[place.position..input.failure] {
           pace()
           steps.push(:advance(token))
         }
       }
     }
 
-    place = place.after(hop, @failure())
+    place = place.after(hop, input.failure)
   }
 
   Path { start: @place(root).position, steps }
@@ -203,7 +209,7 @@ fn Routes.openings(self, favorites: Favorites) -> List<Opening> {
 pub fn Graph.paths<E>(
   self,
   goals: [NodeId],
-  favorites: Favorites,
+  input: Input,
   limit: Size,
   pace: fn() fails E,
 ) -> List<Path> {
@@ -212,7 +218,7 @@ pub fn Graph.paths<E>(
 
   routes = @routes_to(goals, pace)
   var paths = List<Path>()
-  for opening in routes.openings(favorites) {
+  for opening in routes.openings(input.favorites) {
     if paths.size == limit { break }
 
     var hops = List<Hop>(), at = opening.root
@@ -230,7 +236,7 @@ pub fn Graph.paths<E>(
       } else {
         last_edit = hops.find_last_where(hop => hop is :step(:insert(_) | :delete(_)))
         size = if last_edit is some(last) { last + 1 } else { 0 }
-        paths.push(@path_from(opening.root, hops[..size], pace))
+        paths.push(@path_from(opening.root, hops[..size], input, pace))
       }
 
       (turn, shared) = untaken.pop() else break
