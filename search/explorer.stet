@@ -25,12 +25,16 @@ type Action =
 // Work that's waiting. The paths that it makes will have this cost.
 data Move { cost: Int, action: Action }
 
-// Ties are broken the same way however the queue got there, so the results are repeatable.
+// Cheaper moves come first. The second number breaks ties the same way however the queue got there,
+// so the results are repeatable. It's negative for the moves that go before all edits of that cost.
 fn Move.order(self) -> (Int, Int) {
   match @action {
+    // This goes before any other move, since it may make them all needless.
     :stop_if_full => (@cost, -2)
-    // What was interrupted comes first, as it would have without the interruption.
+    // What was interrupted comes next, as it would have without the interruption.
     :start | :advance(_) => (@cost, -1)
+    // Edits go by node, the oldest first. Each node has a pair of numbers, from 0 and 1 up, so that
+    // its deletion comes just before its insertions.
     :delete(node) => (@cost, 2 * node)
     :insert(node, _) => (@cost, 2 * node + 1)
   }
@@ -248,10 +252,8 @@ fn Explorer.search_after(
   @advance_from(node, scratch, input, pace)
 }
 
-// Feeds the input from a new node until the repair is complete, the parser rejects a token or the
-// path merges with another. Edits are queued at each node on the way, until the required number of
-// tokens have been accepted. If those were earlier tokens, none is queued until the point of
-// failure, where the count starts again.
+// Feeds the input from a new node, and offers a goal if that completes a repair. It doesn't if the
+// parser rejects a token too soon, or if the path merges with another.
 fn Explorer.advance_from(
   edit self,
   start: NodeId,
@@ -260,7 +262,11 @@ fn Explorer.advance_from(
   pace: fn() fails Canceled,
 ) {
   require @graph.place(start).position <= input.tokens.size
-  require @graph.place(start).counts_from(input.failure)
+
+  // From the point of failure on, no earlier token counts as accepted.
+  require if @graph.place(start).position >= input.failure {
+    @graph.place(start).count_began_at() >= input.failure
+  }
 
   claim if succeeds { Parser.feed.calls.size == @work - old @work }
 
@@ -276,41 +282,52 @@ fn Explorer.advance_from(
       and (parsed_to >= furthest or is_at_end or Parser.feed returned false)
   }
 
+  var last = @advance_over_required(start, scratch, input, pace) else return
+
+  // If those were all earlier tokens, the count starts again at the point of failure.
+  if @graph.place(last.node).position < input.failure {
+    at_failure = @hop_to_failure(last.node, scratch, input, pace) else return
+    last = @advance_over_required(at_failure, scratch, input, pace) else return
+  }
+
+  horizon = input.horizon()
+  reach = if last.is_at_end {
+    horizon
+  } else {
+    @parse_from(last.node, horizon, scratch, input, pace)
+  }
+
+  @offer(Goal { node: last.node, cost: @graph.cost(last.node), reach }, input)
+}
+
+// The last node of some advances, and whether the parser then accepted the end of the input.
+data Advanced { node: NodeId, is_at_end: Bool }
+
+// Feeds the input until the required number of tokens, or its end, has been accepted. Another edit
+// may come before any of those, so each gets a node, and edits are queued there. Returns none if
+// the parser rejects one, or if another path got there first.
+fn Explorer.advance_over_required(
+  edit self,
+  start: NodeId,
+  scratch: Scratch,
+  input: Input,
+  pace: fn() fails Canceled,
+) -> Advanced? {
   cost = @graph.cost(start)
   var node = start
-  while @graph.place(node).accepted < input.options.required
-      or @graph.place(node).position < input.failure {
-    invariant Parser.feed.calls.size == @work - old @work
-    invariant @graph.place(node).position == from.position + accepted_tokens().size
-    invariant @graph.place(node).position <= input.tokens.size
-    invariant @graph.place(node).accepted <= from.accepted + accepted_tokens().size
-    invariant @graph.place(node).counts_from(input.failure)
+  loop {
+    place = @graph.place(node)
+    if place.accepted >= input.options.required { return Advanced { node, is_at_end: false } }
 
-    if @graph.place(node).accepted >= input.options.required {
-      node = @hop_to_failure(node, scratch, input, pace) else return
-      continue
-    }
-
-    next = input.tokens.get(@graph.place(node).position)
+    next = input.tokens.get(place.position)
     is_accepted = scratch.feed(next, pace) catch e { @stop_at(node, e) }
     @work += 1
     @queue_edits(node, input)
-    if not is_accepted { return }
+    if not is_accepted { return none }
 
-    token = next else {
-      @offer(Goal { node, cost, reach: input.horizon() }, input)
-      return
-    }
-
-    node =
-      @graph.add_hop(node, :step(:advance(token)), cost, scratch.fingerprint(), input) else return
+    token = next else return Advanced { node, is_at_end: true }
+    node = try @graph.add_hop(node, :step(:advance(token)), cost, scratch.fingerprint(), input)
   }
-
-  limit = input.horizon()
-  position = min(@graph.place(node).position, limit)
-  stop = scratch.parse(input.tokens, position, limit, pace) catch e { @stop_at(node, e) }
-  @work += min(stop + 1, limit) - position
-  @offer(Goal { node, cost, reach: stop }, input)
 }
 
 // Feeds the earlier tokens that are left, and returns the node at the point of failure. Returns
@@ -322,12 +339,28 @@ fn Explorer.hop_to_failure(
   input: Input,
   pace: fn() fails Canceled,
 ) -> NodeId? {
-  position = @graph.place(from).position
-  stop = scratch.parse(input.tokens, position, input.failure, pace) catch e { @stop_at(from, e) }
-  @work += min(stop + 1, input.failure) - position
-  if stop < input.failure { return none }
-
+  if @parse_from(from, input.failure, scratch, input, pace) < input.failure { return none }
   @graph.add_hop(from, :to_failure, @graph.cost(from), scratch.fingerprint(), input)
+}
+
+// Feeds the input from a node up to `limit`, with no nodes or edits on the way. Returns the
+// position of the token that was rejected, or else `limit`.
+fn Explorer.parse_from(
+  edit self,
+  node: NodeId,
+  limit: Size,
+  scratch: Scratch,
+  input: Input,
+  pace: fn() fails Canceled,
+) -> Size {
+  // With a short lookahead, the node can be past the limit already.
+  start = min(@graph.place(node).position, limit)
+  stop = scratch.parse(input.tokens, start, limit, pace) catch e { @stop_at(node, e) }
+
+  // Every token that was fed is charged, which includes one that was rejected.
+  rejected = if stop < limit { 1 } else { 0 }
+  @work += stop - start + rejected
+  stop
 }
 
 fn Explorer.offer(edit self, goal: Goal, input: Input) {

@@ -15,10 +15,8 @@ pub data Place {
   follows_deletion: Bool = false,
 }
 
-// None of the tokens that it counts as accepted is an earlier one, unless it's still among those.
-pub fn Place.counts_from(self, failure: Size) -> Bool {
-  @position < failure or @position - @accepted >= failure
-}
+// The position where the count of `accepted` tokens began.
+pub fn Place.count_began_at(self) -> Int { @position - @accepted }
 
 // A way from one node to the next.
 pub type Hop =
