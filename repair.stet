@@ -9,7 +9,7 @@ import ./search/vetting {
   InconsistentParser, Repair, are_permitted, can_resume, copy_at_failure, favorites_lead_ties,
   is_ranked, price, vet_and_rank, was_vetted,
 }
-import ./search/watch { Canceled, Watch }
+import ./search/watch { Canceled, Watch, Work }
 
 claim never uses Parser except [Search.run]
 
@@ -183,7 +183,8 @@ export fn Search.run(edit self, state: StateId, budget: Size, is_canceled: fn() 
   if @is_spoiled { fail InconsistentParser {} }
 
   @was_canceled = false
-  @carry_on(state, budget, is_canceled) catch e {
+  var watch = Watch {}
+  @carry_on(state, budget, work => watch.pace(work, is_canceled)) catch e {
     match e {
       Canceled(_) => {
         @was_canceled = true
@@ -200,41 +201,40 @@ export fn Search.run(edit self, state: StateId, budget: Size, is_canceled: fn() 
 // Whether the outcome is final. Until then, another run may find repairs, or better ones.
 export fn Search.is_finished(self) -> Bool { not @was_canceled and @explorer.is_finished(@input) }
 
-fn Search.carry_on(edit self, state: StateId, budget: Size, is_canceled: fn() -> Bool) -> Outcome {
+fn Search.carry_on(
+  edit self,
+  state: StateId,
+  budget: Size,
+  pace: fn(Work) fails Canceled,
+) -> Outcome {
   claim copies_are_released()
   claim before Parser.feed(id, _) { is_live(id) }
 
-  var watch = Watch {}
   work_limit = @explorer.work + budget
   while not @is_finished() and @explorer.work < work_limit {
     invariant copies_are_released()
     invariant Parser.feed.calls.size <= @explorer.work - old @explorer.work
 
-    watch.check(is_canceled)
-    @explorer.make_move(state, @input, work_limit, () => watch.step(is_canceled))
+    pace(:attempt)
+    @explorer.make_move(state, @input, work_limit, pace)
   }
 
-  proposals = @explorer.proposals(@input, () => watch.step(is_canceled))
-  repairs = vet_and_rank(state, @input, proposals, () => watch.step(is_canceled))
+  proposals = @explorer.proposals(@input, pace)
+  repairs = vet_and_rank(state, @input, proposals, pace)
   if not repairs.is_empty() { return :repaired(repairs) }
   if @is_finished() { return :no_repair }
-  :out_of_budget(@find_place_to_resume(state, edit watch, is_canceled))
+  :out_of_budget(@find_place_to_resume(state, pace))
 }
 
-fn Search.find_place_to_resume(
-  edit self,
-  state: StateId,
-  edit watch: Watch,
-  is_canceled: fn() -> Bool,
-) -> Size? {
+fn Search.find_place_to_resume(edit self, state: StateId, pace: fn(Work) fails Canceled) -> Size? {
   claim copies_are_released()
 
   // Nothing more is fed to `at_failure`, since `can_resume` only feeds a fork of it.
   claim never uses Parser.feed except [copy_at_failure, can_resume]
 
   // Every position is tried on a fork of one copy, so the earlier tokens are only fed once.
-  at_failure = copy_at_failure(state, @input, () => watch.step(is_canceled))
-  place = @skip_until_parsed(at_failure, edit watch, is_canceled) catch e {
+  at_failure = copy_at_failure(state, @input, pace)
+  place = @skip_until_parsed(at_failure, pace) catch e {
     at_failure.release()
     fail e
   }
@@ -246,18 +246,15 @@ fn Search.find_place_to_resume(
 fn Search.skip_until_parsed(
   edit self,
   at_failure: Scratch,
-  edit watch: Watch,
-  is_canceled: fn() -> Bool,
+  pace: fn(Work) fails Canceled,
 ) -> Size? {
   claim copies_are_released()
 
   while @input.failure + @skipped < @input.finish() {
     invariant copies_are_released()
 
-    watch.check(is_canceled)
-    if can_resume(at_failure, @input, @input.failure + @skipped, () => watch.step(is_canceled)) {
-      return @skipped
-    }
+    pace(:attempt)
+    if can_resume(at_failure, @input, @input.failure + @skipped, pace) { return @skipped }
 
     @skipped += 1
   }

@@ -8,7 +8,7 @@ import ./parser { Parser, Scratch, accepted_tokens, StateId, copies_are_released
 import ./shortlist { Goal, Shortlist }
 import ./steps { Path, Step, Token }
 import ./vetting { InconsistentParser }
-import ./watch { Canceled }
+import ./watch { Canceled, Work }
 
 type Action =
   // Parses the earlier tokens, and adds a root before each of them and at the point of failure.
@@ -72,7 +72,7 @@ pub fn Explorer.is_finished(self, input: Input) -> Bool {
 }
 
 // The paths of the best repairs so far, each up to its last edit.
-pub fn Explorer.proposals(self, input: Input, pace: fn() fails Canceled) -> List<Path> {
+pub fn Explorer.proposals(self, input: Input, pace: fn(Work) fails Canceled) -> List<Path> {
   claim if succeeds { result.size <= input.options.max_repairs }
 
   var proposals = List<Path>()
@@ -93,7 +93,7 @@ pub fn Explorer.make_move(
   origin: StateId,
   input: Input,
   work_limit: Int,
-  pace: fn() fails Canceled,
+  pace: fn(Work) fails Canceled,
 ) {
   claim copies_are_released()
   claim if succeeds { Parser.feed.calls.size <= @work - old @work }
@@ -115,7 +115,7 @@ fn Explorer.act(
   scratch: Scratch,
   input: Input,
   work_limit: Int,
-  pace: fn() fails Canceled,
+  pace: fn(Work) fails Canceled,
 ) {
   claim copies_are_released()
   claim if succeeds { Parser.feed.calls.size <= @work - old @work }
@@ -150,7 +150,7 @@ fn Explorer.add_roots(
   edit self,
   scratch: Scratch,
   input: Input,
-  pace: fn() fails Canceled,
+  pace: fn(Work) fails Canceled,
 ) -> NodeId {
   claim if succeeds { Parser.feed.calls.size == @work - old @work }
   claim if succeeds { @graph.place(result).position == input.failure }
@@ -177,7 +177,7 @@ fn Explorer.rebuild(
   node: NodeId,
   scratch: Scratch,
   input: Input,
-  pace: fn() fails Canceled,
+  pace: fn(Work) fails Canceled,
 ) {
   claim if succeeds { Parser.feed.calls.size <= @work - old @work }
 
@@ -194,7 +194,7 @@ fn Explorer.try_insertions(
   scratch: Scratch,
   input: Input,
   work_limit: Int,
-  pace: fn() fails Canceled,
+  pace: fn(Work) fails Canceled,
 ) {
   claim copies_are_released()
   claim before Parser.copy_state(id) { id == scratch.id() and copies_are_released() }
@@ -244,7 +244,7 @@ fn Explorer.search_after(
   cost: Int,
   scratch: Scratch,
   input: Input,
-  pace: fn() fails Canceled,
+  pace: fn(Work) fails Canceled,
 ) {
   claim if succeeds { Parser.feed.calls.size == @work - old @work }
 
@@ -259,7 +259,7 @@ fn Explorer.advance_from(
   start: NodeId,
   scratch: Scratch,
   input: Input,
-  pace: fn() fails Canceled,
+  pace: fn(Work) fails Canceled,
 ) {
   require @graph.place(start).position <= input.tokens.size
 
@@ -311,7 +311,7 @@ fn Explorer.advance_over_required(
   start: NodeId,
   scratch: Scratch,
   input: Input,
-  pace: fn() fails Canceled,
+  pace: fn(Work) fails Canceled,
 ) -> Advanced? {
   cost = @graph.cost(start)
   var node = start
@@ -337,7 +337,7 @@ fn Explorer.hop_to_failure(
   from: NodeId,
   scratch: Scratch,
   input: Input,
-  pace: fn() fails Canceled,
+  pace: fn(Work) fails Canceled,
 ) -> NodeId? {
   if @parse_from(from, input.failure, scratch, input, pace) < input.failure { return none }
   @graph.add_hop(from, :to_failure, @graph.cost(from), scratch.fingerprint(), input)
@@ -351,7 +351,7 @@ fn Explorer.parse_from(
   limit: Size,
   scratch: Scratch,
   input: Input,
-  pace: fn() fails Canceled,
+  pace: fn(Work) fails Canceled,
 ) -> Size {
   // With a short lookahead, the node can be past the limit already.
   start = min(@graph.place(node).position, limit)

@@ -3,6 +3,7 @@
 import ./input { Input, Options }
 import ./parser { Parser, StateId }
 import ./steps { Path, Step, Token, TokenCosts }
+import ./watch { Work }
 
 // Tests write their tokens as these characters. `n` is a number, and `?` is never valid.
 const alphabet = "n+*()?"
@@ -140,4 +141,4 @@ pub fn input_of(text: Str, options: Options = Options {}) -> Input {
 }
 
 // The pace of work that's never canceled.
-pub fn never_cancel() {}
+pub fn never_cancel(_work: Work) {}

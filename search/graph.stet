@@ -4,6 +4,7 @@
 import ./favorites { Favorites }
 import ./input { Input }
 import ./steps { Path, Step }
+import ./watch { Work }
 
 // Where a path has got to, apart from the parser's state.
 pub data Place {
@@ -113,10 +114,10 @@ pub fn Graph.add_hop(
 }
 
 // The path by which a node was first reached.
-pub fn Graph.first_path<E>(self, node: NodeId, input: Input, pace: fn() fails E) -> Path {
+pub fn Graph.first_path<E>(self, node: NodeId, input: Input, pace: fn(Work) fails E) -> Path {
   var hops = List<Hop>(), at = node
   while @nodes[at].first is some(link) {
-    pace()
+    pace(:step)
     hops.push(link.hop)
     at = link.from
   }
@@ -126,7 +127,13 @@ pub fn Graph.first_path<E>(self, node: NodeId, input: Input, pace: fn() fails E)
 }
 
 // Spells out the steps of these hops.
-fn Graph.path_from<E>(self, root: NodeId, hops: [Hop], input: Input, pace: fn() fails E) -> Path {
+fn Graph.path_from<E>(
+  self,
+  root: NodeId,
+  hops: [Hop],
+  input: Input,
+  pace: fn(Work) fails E,
+) -> Path {
   var steps = List<Step>(), place = @place(root)
   steps.reserve(hops.size)
   for hop in hops {
@@ -134,7 +141,7 @@ fn Graph.path_from<E>(self, root: NodeId, hops: [Hop], input: Input, pace: fn() 
       :step(step) => steps.push(step)
       :to_failure => {
         for token in input.tokens[place.position..input.failure] {
-          pace()
+          pace(:step)
           steps.push(:advance(token))
         }
       }
@@ -158,7 +165,7 @@ fn Turn.order(self) -> (Int, Int) {
 // The cheapest paths to some goals: where they start, and each node's turns that keep to them.
 data Routes { roots: List<NodeId>, turns: Map<NodeId, List<Turn>> }
 
-fn Graph.routes_to<E>(self, goals: [NodeId], pace: fn() fails E) -> Routes {
+fn Graph.routes_to<E>(self, goals: [NodeId], pace: fn(Work) fails E) -> Routes {
   var roots = List<NodeId>(), turns = Map<NodeId, List<Turn>>(), pending = copy goals
   while pending.pop() is some(to) {
     first = @nodes[to].first else {
@@ -167,7 +174,7 @@ fn Graph.routes_to<E>(self, goals: [NodeId], pace: fn() fails E) -> Routes {
     }
 
     for link in [first] + @nodes[to].merged {
-      pace()
+      pace(:step)
       if not turns.has(link.from) { pending.push(link.from) }
       turn = Turn { hop: link.hop, cost: @cost(to) - @cost(link.from), to }
       turns.get_or_insert(link.from, []).push(turn)
@@ -209,7 +216,7 @@ pub fn Graph.paths<E>(
   goals: [NodeId],
   input: Input,
   limit: Size,
-  pace: fn() fails E,
+  pace: fn(Work) fails E,
 ) -> List<Path> {
   require not goals.is_empty()
   claim if succeeds { result.size <= limit }
@@ -221,7 +228,7 @@ pub fn Graph.paths<E>(
 
     var hops = List<Hop>(), at = opening.root
     if opening.turn is some(turn) {
-      pace()
+      pace(:step)
       hops.push(turn.hop)
       at = turn.to
     }
@@ -238,7 +245,7 @@ pub fn Graph.paths<E>(
       }
 
       (turn, shared) = untaken.pop() else break
-      pace()
+      pace(:step)
       hops.truncate(shared)
       hops.push(turn.hop)
       at = turn.to

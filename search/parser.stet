@@ -1,6 +1,7 @@
 // The caller's parser, and the copies of its states that the search works on.
 
 import ./steps { Path, Step, Token }
+import ./watch { Work }
 
 // The caller's name for one of its parser states, such as an index into a table of them.
 pub type StateId = u64
@@ -90,13 +91,13 @@ pub fn Scratch.release(take self) {
 pub fn Scratch.fingerprint(self) -> u64? { Parser.fingerprint(@held.id) }
 
 // `pace` can cancel the work by failing, and then the token isn't fed.
-pub fn Scratch.feed<E>(self, token: Token?, pace: fn() fails E) -> Bool {
-  pace()
+pub fn Scratch.feed<E>(self, token: Token?, pace: fn(Work) fails E) -> Bool {
+  pace(:step)
   Parser.feed(@held.id, token)
 }
 
 // Takes the steps in order, and returns false if the parser rejects one.
-pub fn Scratch.follow<E>(self, steps: [Step], pace: fn() fails E) -> Bool {
+pub fn Scratch.follow<E>(self, steps: [Step], pace: fn(Work) fails E) -> Bool {
   claim if succeeds and result { accepted_tokens() == tokens_given(steps) }
   claim if succeeds { result == not (Parser.feed returned false) }
   claim Parser.feed.calls.size <= steps.size
@@ -114,7 +115,7 @@ pub fn Scratch.follow<E>(self, steps: [Step], pace: fn() fails E) -> Bool {
 
 // Feeds the input up to the path's start, and then takes its steps. Returns false if the parser
 // rejects any of that.
-pub fn Scratch.replay<E>(self, tokens: [Token], path: Path, pace: fn() fails E) -> Bool {
+pub fn Scratch.replay<E>(self, tokens: [Token], path: Path, pace: fn(Work) fails E) -> Bool {
   require path.start <= tokens.size
   claim if succeeds and result {
     accepted_tokens() == tokens_between(tokens, 0, path.start) + tokens_given(path.steps)
@@ -133,7 +134,7 @@ pub fn Scratch.parse<E>(
   tokens: [Token],
   start: Size,
   limit: Size,
-  pace: fn() fails E,
+  pace: fn(Work) fails E,
 ) -> Size {
   require start <= limit <= tokens.size + 1
   claim if succeeds { start <= result <= limit }

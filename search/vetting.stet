@@ -9,7 +9,7 @@ import ./parser {
   tokens_given, was_rejected,
 }
 import ./steps { Path, Step, Token, TokenCosts }
-import ./watch { Canceled }
+import ./watch { Canceled, Work }
 
 // A way to get past a syntax error.
 pub data Repair {
@@ -104,7 +104,7 @@ proof fn runs_on(tokens: [Token], given: [Token?], start: Int, nearer: Int, stop
 }
 
 // Replays the path on a new copy of `origin`, and returns none unless it repairs the error.
-pub fn vet(origin: StateId, input: Input, path: Path, pace: fn() fails Canceled) -> Repair? {
+pub fn vet(origin: StateId, input: Input, path: Path, pace: fn(Work) fails Canceled) -> Repair? {
   // One copy of `origin` is fed, up to its first rejection.
   claim Parser.copy_state.calls.size <= 1
   claim before Parser.feed(id, _) {
@@ -181,7 +181,7 @@ pub fn vet_and_rank(
   origin: StateId,
   input: Input,
   proposals: [Path],
-  pace: fn() fails Canceled,
+  pace: fn(Work) fails Canceled,
 ) -> List<Repair> {
   claim if succeeds {
     every repair in result { was_vetted(repair, origin, input) }
@@ -211,7 +211,7 @@ pub fn vet_and_rank(
 }
 
 // Returns a new copy of `origin` that has accepted the earlier tokens.
-pub fn copy_at_failure(origin: StateId, input: Input, pace: fn() fails Canceled) -> Scratch {
+pub fn copy_at_failure(origin: StateId, input: Input, pace: fn(Work) fails Canceled) -> Scratch {
   claim Parser.copy_state.calls.size <= 1
   claim before Parser.feed(id, _) { Parser.copy_state(origin) returned id and is_live(id) }
   claim if succeeds {
@@ -240,7 +240,7 @@ pub fn can_resume(
   at_failure: Scratch,
   input: Input,
   position: Size,
-  pace: fn() fails Canceled,
+  pace: fn(Work) fails Canceled,
 ) -> Bool {
   claim Parser.copy_state.calls.size <= 1
   claim before Parser.feed(id, _) {

@@ -337,7 +337,7 @@ fn Case.proposals(self, stretches: [u8]) -> List<Path> {
   var fake = @parser(), explorer = Explorer.new(input), cancellations = 0, steps = 0
   while not explorer.is_finished(input) {
     with Parser = edit fake {
-      explorer.make_move(origin, input, Int.max_value(), () => {
+      explorer.make_move(origin, input, Int.max_value(), _ => {
         if stretches.get(cancellations) is some(stretch) and steps == stretch { fail Canceled {} }
         steps += 1
       }) catch Canceled(_) {
