@@ -4,10 +4,11 @@ import ./search/explorer { Explorer }
 import ./search/favorites { Favorites }
 import ./search/input { Input, Options }
 import ./search/parser { Parser, Scratch, StateId, copies_are_released, is_live }
+import ./search/resuming { Resumer }
 import ./search/steps { Token, TokenCosts }
 import ./search/vetting {
-  InconsistentParser, Repair, are_permitted, can_resume, copy_at_failure, favorites_lead_ties,
-  is_ranked, price, vet_and_rank, was_vetted,
+  InconsistentParser, Repair, are_permitted, favorites_lead_ties, is_ranked, price, vet_and_rank,
+  was_vetted,
 }
 import ./search/watch { Canceled, Watch, Work }
 
@@ -50,8 +51,7 @@ pub type Outcome =
 pub type Search {
   input: Input,
   explorer: Explorer,
-  // Parsing can't resume after skipping fewer tokens than this.
-  skipped: Size = 0,
+  resumer: Resumer,
   // What was explored can't be trusted once the parser has contradicted itself.
   is_spoiled: Bool = false,
   // The last run was canceled, so it may have had repairs that it didn't return.
@@ -96,7 +96,7 @@ export fn Search.looking_back(
   }
 
   problem = Input { tokens: all, failure: earlier.size, costs, options }
-  Search { explorer: Explorer.new(problem), input: problem }
+  Search { explorer: Explorer.new(problem), resumer: Resumer.new(), input: problem }
 }
 
 // Names the kinds of token that are likeliest to be missing, the best first, in place of any that
@@ -139,10 +139,10 @@ export fn Search.run(edit self, state: StateId, budget: Size, is_canceled: fn() 
   }
 
   claim if succeeds and result is :out_of_budget(some(skipped)) {
-    any copy_at_failure(origin, problem, _) returned at_failure {
+    any resuming.copy_at_failure(origin, problem, _) returned at_failure {
       origin == state
         and problem == @input
-        and can_resume(at_failure, @input, @input.failure + skipped, _) returned true
+        and resuming.can_resume(at_failure, @input, @input.failure + skipped, _) returned true
     }
   }
 
@@ -223,41 +223,5 @@ fn Search.carry_on(
   repairs = vet_and_rank(state, @input, proposals, pace)
   if not repairs.is_empty() { return :repaired(repairs) }
   if @is_finished() { return :no_repair }
-  :out_of_budget(@find_place_to_resume(state, pace))
-}
-
-fn Search.find_place_to_resume(edit self, state: StateId, pace: fn(Work) fails Canceled) -> Size? {
-  claim copies_are_released()
-
-  // Nothing more is fed to `at_failure`, since `can_resume` only feeds a fork of it.
-  claim never uses Parser.feed except [copy_at_failure, can_resume]
-
-  // Every position is tried on a fork of one copy, so the earlier tokens are only fed once.
-  at_failure = copy_at_failure(state, @input, pace)
-  place = @skip_until_parsed(at_failure, pace) catch e {
-    at_failure.release()
-    fail e
-  }
-
-  at_failure.release()
-  place
-}
-
-fn Search.skip_until_parsed(
-  edit self,
-  at_failure: Scratch,
-  pace: fn(Work) fails Canceled,
-) -> Size? {
-  claim copies_are_released()
-
-  while @input.failure + @skipped < @input.finish() {
-    invariant copies_are_released()
-
-    pace(:attempt)
-    if can_resume(at_failure, @input, @input.failure + @skipped, pace) { return @skipped }
-
-    @skipped += 1
-  }
-
-  none
+  :out_of_budget(@resumer.find_place(state, @input, pace))
 }

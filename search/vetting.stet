@@ -89,7 +89,7 @@ spec fn tokens_used(steps: [Step]) -> [Token] {
 
 // What the parser has to accept from `start` on: any tokens that are left before the rejected one,
 // and then the required number, or else all that are left and then the end of the input.
-spec fn required_tokens(input: Input, start: Int) -> [Token?] {
+pub spec fn required_tokens(input: Input, start: Int) -> [Token?] {
   counted_from = if start < input.failure { input.failure } else { start }
   stop = min(counted_from + input.options.required, input.tokens.size + 1)
   tokens_between(input.tokens, start, stop)
@@ -208,56 +208,4 @@ pub fn vet_and_rank(
     repair => (repair.cost, -repair.reach, input.favorites.rank(repair.steps.first()))
   )
   repairs
-}
-
-// Returns a new copy of `origin` that has accepted the earlier tokens.
-pub fn copy_at_failure(origin: StateId, input: Input, pace: fn(Work) fails Canceled) -> Scratch {
-  claim Parser.copy_state.calls.size <= 1
-  claim before Parser.feed(id, _) { Parser.copy_state(origin) returned id and is_live(id) }
-  claim if succeeds {
-    Parser.copy_state(origin) returned result.id()
-      and accepted_tokens() == tokens_between(input.tokens, 0, input.failure)
-      and not (Parser.feed returned false)
-  }
-
-  // The copy is the caller's to release, unless this fails.
-  claim if succeeds { Parser.release never called } else { copies_are_released() }
-
-  scratch = Scratch.of(origin)
-  {
-    stop = scratch.parse(input.tokens, 0, input.failure, pace)
-    if stop < input.failure { fail InconsistentParser {} }
-  } catch e {
-    scratch.release()
-    fail e
-  }
-
-  scratch
-}
-
-// Whether parsing can continue from the point of failure, if it skips from there to `position`.
-pub fn can_resume(
-  at_failure: Scratch,
-  input: Input,
-  position: Size,
-  pace: fn(Work) fails Canceled,
-) -> Bool {
-  claim Parser.copy_state.calls.size <= 1
-  claim before Parser.feed(id, _) {
-    Parser.copy_state(at_failure.id()) returned id and is_live(id)
-  }
-
-  claim if succeeds { result == not (Parser.feed returned false) }
-  claim if succeeds and result { accepted_tokens() == required_tokens(input, position) }
-  claim copies_are_released()
-
-  target = input.target(position)
-  scratch = at_failure.fork()
-  stop = scratch.parse(input.tokens, position, target, pace) catch e {
-    scratch.release()
-    fail e
-  }
-
-  scratch.release()
-  stop == target
 }
