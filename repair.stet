@@ -209,6 +209,7 @@ fn Search.carry_on(
 ) -> Outcome {
   claim copies_are_released()
   claim before Parser.feed(id, _) { is_live(id) }
+  claim before Parser.copy_state(id) { id == state or is_live(id) }
 
   work_limit = @explorer.work + budget
   while not @is_finished() and @explorer.work < work_limit {

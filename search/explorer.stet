@@ -261,13 +261,6 @@ fn Explorer.advance_from(
   input: Input,
   pace: fn(Work) fails Canceled,
 ) {
-  require @graph.place(start).position <= input.tokens.size
-
-  // From the point of failure on, no earlier token counts as accepted.
-  require if @graph.place(start).position >= input.failure {
-    @graph.place(start).count_began_at() >= input.failure
-  }
-
   claim if succeeds { Parser.feed.calls.size == @work - old @work }
 
   // A goal has had the required tokens or finished, and its reach is as far as the parser got.
@@ -313,9 +306,19 @@ fn Explorer.advance_over_required(
   input: Input,
   pace: fn(Work) fails Canceled,
 ) -> Advanced? {
+  require @graph.place(start).position <= input.tokens.size
+  require @graph.place(start).restarts_count_at(input.failure)
+
+  spec from = old @graph.place(start)
   cost = @graph.cost(start)
   var node = start
   loop {
+    invariant Parser.feed.calls.size == @work - old @work
+    invariant @graph.place(node).position == from.position + accepted_tokens().size
+    invariant @graph.place(node).position <= input.tokens.size
+    invariant @graph.place(node).accepted <= from.accepted + accepted_tokens().size
+    invariant @graph.place(node).restarts_count_at(input.failure)
+
     place = @graph.place(node)
     if place.accepted >= input.options.required { return Advanced { node, is_at_end: false } }
 

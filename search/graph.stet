@@ -16,8 +16,11 @@ pub data Place {
   follows_deletion: Bool = false,
 }
 
-// The position where the count of `accepted` tokens began.
-pub fn Place.count_began_at(self) -> Int { @position - @accepted }
+// Once a path has got to the point of failure, its count of `accepted` tokens starts again. So from
+// there on, the count is at most the number of tokens since that point.
+pub fn Place.restarts_count_at(self, failure: Size) -> Bool {
+  @position < failure or @accepted <= @position - failure
+}
 
 // A way from one node to the next.
 pub type Hop =

@@ -129,7 +129,8 @@ pub fn Scratch.replay<E>(self, tokens: [Token], path: Path, pace: fn(Work) fails
 
 // Feeds the input from position `start` up to `limit`, and returns the position of the token that
 // was rejected, or else `limit`. The end of the input counts as a token, at `tokens.size`.
-pub fn Scratch.parse<E>(
+// It's inline because most calls only feed a token or two.
+pub inline fn Scratch.parse<E>(
   self,
   tokens: [Token],
   start: Size,

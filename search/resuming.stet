@@ -24,6 +24,7 @@ pub fn Resumer.find_place(
   pace: fn(Work) fails Canceled,
 ) -> Size? {
   claim copies_are_released()
+  claim before Parser.copy_state(id) { id == origin or is_live(id) }
 
   // Nothing more is fed to `at_failure`, since `can_resume` only feeds a fork of it.
   claim never uses Parser.feed except [copy_at_failure, can_resume]
