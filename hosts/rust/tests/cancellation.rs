@@ -1,45 +1,15 @@
 //! `is_canceled` limits a run's time, even where the budget doesn't.
-use std::cell::Cell;
-use stet_repair::{stet::BoxError, Options, Outcome, Parser, Search, TokenCosts};
+mod common;
+
+use common::{countdown::Countdown, NO_LIMIT};
+use stet_repair::{Options, Outcome, Search, TokenCosts};
 
 const JUNK: u32 = 2;
 
-/// Accepts any `length` tokens that aren't junk. A state is how many it has had.
-struct Counter<'a> {
-    length: u64,
-    /// The state that's lent has the id 0, and the copies are a stack above it.
-    states: Vec<u64>,
-    feeds: &'a Cell<usize>,
-}
-
-impl Parser for Counter<'_> {
-    fn copy_state(&mut self, id: u64) -> Result<u64, BoxError> {
-        self.states.push(self.states[id as usize]);
-        Ok(self.states.len() as u64 - 1)
-    }
-
-    fn feed(&mut self, id: u64, token: Option<u32>) -> Result<bool, BoxError> {
-        self.feeds.set(self.feeds.get() + 1);
-        let is_complete = self.states[id as usize] == self.length;
-        self.states[id as usize] += 1;
-        Ok(token.map_or(is_complete, |kind| kind != JUNK && !is_complete))
-    }
-
-    fn release(&mut self, id: u64) -> Result<(), BoxError> {
-        self.states.pop();
-        assert_eq!(id, self.states.len() as u64);
-        Ok(())
-    }
-
-    fn fingerprint(&self, id: u64) -> Result<Option<u64>, BoxError> {
-        Ok(Some(self.states[id as usize]))
-    }
-}
-
 /// Runs until `deadline` tokens have been fed, and returns the outcome and how many were.
 fn run(search: &mut Search, length: u64, budget: usize, deadline: usize) -> (Outcome, usize) {
-    let (feeds, mut fed_when_asked) = (Cell::new(0), 0);
-    let mut parser = Counter { length, states: vec![0], feeds: &feeds };
+    let mut parser = Countdown { junk: Some(JUNK), ..Countdown::wanting(length) };
+    let (feeds, mut fed_when_asked) = (parser.feeds.clone(), 0);
     let is_late = || {
         assert!(feeds.get() - fed_when_asked <= 64);
         fed_when_asked = feeds.get();
@@ -47,7 +17,7 @@ fn run(search: &mut Search, length: u64, budget: usize, deadline: usize) -> (Out
     };
     let outcome = search.run(0, budget, is_late, &mut parser).unwrap();
     assert!(feeds.get() - fed_when_asked <= 64);
-    assert_eq!(parser.states, [0]);
+    assert_eq!(parser.states, [length]);
     (outcome, feeds.get())
 }
 
@@ -79,8 +49,8 @@ fn while_a_hundred_thousand_of_a_billion_ties_are_checked() {
 fn while_a_million_tokens_are_parsed_for_the_lookahead_or_because_they_are_required() {
     let tokens = [vec![JUNK], vec![0; 1_000_000]].concat();
     let costs = vec![TokenCosts { insert: None, delete: 1 }; 3];
-    for required in [3, 1 << 56] {
-        let options = Options { required, lookahead: 1 << 56, ..Options::default() };
+    for required in [3, NO_LIMIT] {
+        let options = Options { required, lookahead: NO_LIMIT, ..Options::default() };
         let new_search = || Search::new(&tokens, &costs, &options).unwrap();
         let Outcome::Repaired(repairs) = assert_cancels(new_search, 1_000_000, 10) else {
             panic!("there's a repair")

@@ -1,9 +1,8 @@
 //! How the checker reads characters that aren't ASCII.
-use tiny::{check, lexer::lex, lexer::Kind, BUDGET};
+mod common;
 
-fn messages(source: &str) -> Vec<String> {
-    check(source, BUDGET).unwrap()
-}
+use common::messages;
+use tiny::lexer::{lex, Kind};
 
 #[test]
 fn a_byte_order_mark_at_the_start_is_skipped_and_takes_no_column() {

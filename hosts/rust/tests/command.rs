@@ -1,7 +1,7 @@
 //! What the checker's command prints, and how it exits.
 mod common;
 
-use common::{run_command, run_command_on, Printed};
+use common::command::{run_command, run_command_on, Printed};
 
 fn report(stdout: &str) -> Printed {
     Printed { stdout: stdout.to_string(), stderr: String::new(), code: 1 }

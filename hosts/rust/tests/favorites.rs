@@ -1,19 +1,14 @@
 //! Favorite kinds of token, with the sample checker's parser and costs.
+mod common;
+
+use common::at_error;
 use stet_repair::{stet, Options, Outcome, Repair, Search, Step, UnknownFavorite};
-use tiny::lexer::{lex, Kind, Kind::*};
-use tiny::{copies::Copies, grammar::State, recovery::costs, BUDGET};
+use tiny::lexer::{Kind, Kind::*};
+use tiny::{copies::Copies, recovery::costs, BUDGET};
 
-fn numbers(text: &str) -> Vec<u32> {
-    lex(text).iter().map(|token| token.kind as u32).collect()
-}
-
-/// The repairs that a finished search gives, from the state after `before`.
-fn repairs(before: &str, earlier: &str, rest: &str, favorites: &[Kind]) -> Vec<Repair> {
-    let mut state = State::start();
-    assert!(lex(before).iter().all(|token| state.feed(Some(token.kind))));
-    let mut search =
-        Search::looking_back(&numbers(earlier), &numbers(rest), &costs(), &Options::default())
-            .unwrap();
+/// The repairs that a finished search gives for the error in `source`.
+fn repairs(source: &str, back: usize, favorites: &[Kind]) -> Vec<Repair> {
+    let (mut search, state) = at_error(source, back);
     search.set_favorites(&favorites.iter().map(|&kind| kind as u32).collect::<Vec<_>>()).unwrap();
     let outcome = search.run(Copies::ORIGIN, BUDGET, || Ok(false), &mut Copies::of(&state));
     assert!(search.is_finished().unwrap());
@@ -28,7 +23,7 @@ fn insert(kind: Kind) -> Step {
 fn assert_inserts_between_arguments(favorites: &[Kind], kinds: [Kind; 3]) {
     let expected =
         kinds.map(|kind| Repair { back: 0, steps: vec![insert(kind)], cost: 1, reach: 4 });
-    assert_eq!(repairs("f(a", "", "b);", favorites), expected, "{favorites:?}");
+    assert_eq!(repairs("f(a b);", 0, favorites), expected, "{favorites:?}");
 }
 
 #[test]
@@ -49,10 +44,10 @@ fn a_repair_is_favored_wherever_it_starts() {
     let repair = |(back, step)| Repair { back, steps: vec![step], cost: 1, reach: 3 };
     let delete = || Step::Delete(CloseParen as u32);
     let plain = [(0, delete()), (1, delete()), (1, insert(OpenParen))];
-    assert_eq!(repairs("", "f(a)", ");", &[]), plain.map(repair));
+    assert_eq!(repairs("f(a));", 4, &[]), plain.map(repair));
 
     let favored = [1, 2, 3].map(|back| (back, insert(OpenParen)));
-    assert_eq!(repairs("", "f(a)", ");", &[OpenParen]), favored.map(repair));
+    assert_eq!(repairs("f(a));", 4, &[OpenParen]), favored.map(repair));
 }
 
 #[test]
@@ -61,7 +56,7 @@ fn only_the_first_step_is_favored() {
         let steps = vec![insert(Less), Step::Advance(Number as u32), insert(last)];
         Repair { back: 0, steps, cost: 2, reach: 5 }
     });
-    assert_eq!(repairs("f(1", "", "2 3);", &[Less]), expected);
+    assert_eq!(repairs("f(1 2 3);", 0, &[Less]), expected);
 }
 
 #[test]

@@ -1,38 +1,10 @@
 //! A run's time and memory are in proportion to the tokens that it feeds.
+mod common;
+
+use common::{countdown::Countdown, NO_LIMIT};
 use std::time::{Duration, Instant};
-use stet_repair::stet::{BoxError, Limits};
-use stet_repair::{Options, Outcome, Parser, Search, Step, TokenCosts};
-
-/// Wants a number of tokens, of any kinds. A state is how many are still missing.
-struct Countdown {
-    /// The state that's lent has the id 0, and the copies are a stack above it.
-    states: Vec<u64>,
-    has_fingerprints: bool,
-    feeds: usize,
-}
-
-impl Parser for Countdown {
-    fn copy_state(&mut self, id: u64) -> Result<u64, BoxError> {
-        self.states.push(self.states[id as usize]);
-        Ok(self.states.len() as u64 - 1)
-    }
-
-    fn feed(&mut self, id: u64, token: Option<u32>) -> Result<bool, BoxError> {
-        self.feeds += 1;
-        let missing = self.states[id as usize];
-        self.states[id as usize] = missing.saturating_sub(1);
-        Ok(token.is_some() == (missing > 0))
-    }
-
-    fn release(&mut self, _: u64) -> Result<(), BoxError> {
-        self.states.pop();
-        Ok(())
-    }
-
-    fn fingerprint(&self, id: u64) -> Result<Option<u64>, BoxError> {
-        Ok(self.has_fingerprints.then_some(self.states[id as usize]))
-    }
-}
+use stet_repair::stet::Limits;
+use stet_repair::{Options, Outcome, Search, Step, TokenCosts};
 
 /// The input ends `missing` tokens too soon, so `kinds` to the power of `missing` repairs tie.
 #[derive(Clone, Copy, Debug)]
@@ -43,7 +15,6 @@ struct Ties {
     has_fingerprints: bool,
 }
 
-const MOST: usize = 1 << 56;
 const MINUTE: Duration = Duration::from_secs(60);
 
 impl Ties {
@@ -52,14 +23,14 @@ impl Ties {
         let Ties { kinds, missing, max_repairs, has_fingerprints } = self;
         let options = Options { max_repairs, ..Options::default() };
         let mut search = Search::new(&[], &vec![TokenCosts::default(); kinds], &options).unwrap();
-        let mut parser = Countdown { states: vec![missing], has_fingerprints, feeds: 0 };
+        let mut parser = Countdown { has_fingerprints, ..Countdown::wanting(missing) };
         let started = Instant::now();
-        let run = || search.run(0, MOST, || Ok(started.elapsed() > time), &mut parser);
+        let run = || search.run(0, NO_LIMIT, || Ok(started.elapsed() > time), &mut parser);
         match Limits::new().memory(bytes).run(run) {
             Ok(Outcome::Repaired(repairs)) => assert_eq!(repairs.len(), max_repairs),
             other => panic!("{self:?} in {bytes} bytes and {time:?}: {other:?}"),
         }
-        parser.feeds
+        parser.feeds.get()
     }
 }
 
@@ -96,14 +67,14 @@ fn whatever_the_shape_each_token_takes_bounded_time_and_memory() {
 #[test]
 fn a_million_favorites_take_seconds() {
     let kinds = 1_000_000;
-    let options = Options { max_repairs: MOST, ..Options::default() };
+    let options = Options { max_repairs: NO_LIMIT, ..Options::default() };
     let mut search = Search::new(&[], &vec![TokenCosts::default(); kinds], &options).unwrap();
     let favorites: Vec<_> = (0..kinds as u32).rev().collect();
     let started = Instant::now();
     search.set_favorites(&favorites).unwrap();
 
-    let mut parser = Countdown { states: vec![1], has_fingerprints: true, feeds: 0 };
-    let outcome = search.run(0, MOST, || Ok(started.elapsed() > MINUTE / 3), &mut parser);
+    let mut parser = Countdown::wanting(1);
+    let outcome = search.run(0, NO_LIMIT, || Ok(started.elapsed() > MINUTE / 3), &mut parser);
     let Ok(Outcome::Repaired(repairs)) = outcome else { panic!("it should finish in time") };
     let expected = favorites.iter().map(|&kind| vec![Step::Insert(kind)]);
     assert!(repairs.into_iter().map(|repair| repair.steps).eq(expected));

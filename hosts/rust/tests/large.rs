@@ -1,10 +1,10 @@
 //! Inputs of a million tokens, and searches that go deep.
+mod common;
+
+use common::{at_error, messages, numbers, state_after, NO_LIMIT};
 use std::time::{Duration, Instant};
 use stet_repair::{stet, Options, Outcome, Search, Step, TokenCosts};
-use tiny::{
-    check, check_all, copies::Copies, grammar::State, lexer::lex, lexer::Kind, recovery::costs,
-    BUDGET,
-};
+use tiny::{check_all, copies::Copies, grammar::State, lexer::Kind, recovery::costs, BUDGET};
 
 #[test]
 fn a_million_tokens_with_a_thousand_errors() {
@@ -19,7 +19,7 @@ fn a_million_tokens_with_a_thousand_errors() {
 fn a_correct_file_nested_a_million_deep_takes_no_longer_than_a_flat_one() {
     let time = |source: String| {
         let started = Instant::now();
-        assert!(check(&source, BUDGET).unwrap().is_empty());
+        assert!(messages(&source).is_empty());
         started.elapsed()
     };
     let flat = time("while x { }".repeat(1_000_000));
@@ -31,13 +31,12 @@ fn a_correct_file_nested_a_million_deep_takes_no_longer_than_a_flat_one() {
 fn a_million_tokens_of_junk_are_skipped() {
     let source = format!("f();\n{}\ng();", "$".repeat(1_000_000));
     let expected = ["2:1: unexpected `$`\n  no repair found, so skipping to 3:1"];
-    assert_eq!(check(&source, BUDGET).unwrap(), expected);
+    assert_eq!(messages(&source), expected);
 }
 
 #[test]
 fn a_repair_of_a_thousand_steps_is_found_a_little_at_a_time() {
-    let mut state = State::start();
-    assert!(lex(&"while x {".repeat(1000)).iter().all(|token| state.feed(Some(token.kind))));
+    let state = state_after(&numbers(&"while x {".repeat(1000)));
     let only_braces = Kind::ALL
         .map(|kind| TokenCosts { insert: (kind == Kind::CloseBrace).then_some(1), delete: 1 });
 
@@ -54,20 +53,17 @@ fn a_repair_of_a_thousand_steps_is_found_a_little_at_a_time() {
     assert!(outcomes.len() > 10 && outcomes.iter().all(|each| *each == Outcome::OutOfBudget(None)));
 }
 
-/// Runs a search once, at the first token of `rest`, looking back at the whole of `earlier`.
-fn looking_back(earlier: &str, rest: &str, budget: usize) -> Outcome {
-    let numbers = |text| lex(text).iter().map(|token| token.kind as u32).collect::<Vec<_>>();
-    let mut search =
-        Search::looking_back(&numbers(earlier), &numbers(rest), &costs(), &Options::default())
-            .unwrap();
-    search.run(Copies::ORIGIN, budget, || Ok(false), &mut Copies::of(&State::start())).unwrap()
+/// Runs a search once, at the error in `source`.
+fn run_once(source: &str, back: usize, budget: usize) -> Outcome {
+    let (mut search, state) = at_error(source, back);
+    search.run(Copies::ORIGIN, budget, || Ok(false), &mut Copies::of(&state)).unwrap()
 }
 
 #[test]
 fn the_nearest_repairs_are_found_when_looking_back_a_million_tokens() {
     // Every move feeds a million tokens, so this budget is for about six.
-    let earlier = "f();".repeat(250_000) + "f(a)";
-    let Outcome::Repaired(repairs) = looking_back(&earlier, ");", 7_000_000) else {
+    let source = "f();".repeat(250_000) + "f(a));";
+    let Outcome::Repaired(repairs) = run_once(&source, 1_000_004, 7_000_000) else {
         panic!("there are repairs")
     };
     assert_eq!(repairs.iter().map(|repair| repair.back).collect::<Vec<_>>(), [0, 1, 1]);
@@ -75,18 +71,22 @@ fn the_nearest_repairs_are_found_when_looking_back_a_million_tokens() {
 
 #[test]
 fn a_million_earlier_tokens_are_not_fed_again_for_each_place_to_resume() {
-    let outcome = looking_back(&"f();".repeat(250_000), &"$".repeat(1_000_000), BUDGET);
-    assert_eq!(outcome, Outcome::OutOfBudget(Some(1_000_000)));
+    let source = "f();".repeat(250_000) + &"$".repeat(1_000_000);
+    assert_eq!(run_once(&source, 1_000_000, BUDGET), Outcome::OutOfBudget(Some(1_000_000)));
 }
 
 #[test]
 fn the_largest_settings_work_and_impossible_ones_are_refused() {
-    let most = 1 << 56;
-    let options =
-        Options { required: most, lookahead: most, max_repairs: most, extra_cost: u32::MAX };
+    let options = Options {
+        required: NO_LIMIT,
+        lookahead: NO_LIMIT,
+        max_repairs: NO_LIMIT,
+        extra_cost: u32::MAX,
+    };
     let dearest = Kind::ALL.map(|_| TokenCosts { insert: Some(u32::MAX), delete: u32::MAX });
     let mut search = Search::new(&[Kind::Unknown as u32; 2], &dearest, &options).unwrap();
-    let outcome = search.run(Copies::ORIGIN, most, || Ok(false), &mut Copies::of(&State::start()));
+    let outcome =
+        search.run(Copies::ORIGIN, NO_LIMIT, || Ok(false), &mut Copies::of(&State::start()));
     let Ok(Outcome::Repaired(repairs)) = outcome else { panic!("there's a repair") };
     assert_eq!((repairs.len(), repairs[0].cost, repairs[0].reach), (1, 2 * i64::from(u32::MAX), 3));
 

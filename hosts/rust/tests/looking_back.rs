@@ -1,7 +1,10 @@
 //! What it costs to look back, with the sample checker's parser.
+mod common;
+
+use common::{at_error, NO_LIMIT};
 use stet_repair::stet::{BoxError, Limits};
-use stet_repair::{Options, Outcome, Parser, Search};
-use tiny::{copies::Copies, grammar::State, lexer::lex, lexer::Kind, recovery::costs};
+use stet_repair::{Outcome, Parser};
+use tiny::copies::Copies;
 
 struct Counting<'a> {
     copies: Copies<'a>,
@@ -28,18 +31,11 @@ impl Parser for Counting<'_> {
     }
 }
 
-/// How many tokens a whole search feeds, if it looks back at the last `count` of `accepted`.
-fn feeds(accepted: &str, count: usize, rest: &str, has_fingerprints: bool) -> usize {
-    let numbers = |text| lex(text).iter().map(|token| token.kind as u32).collect::<Vec<_>>();
-    let accepted = numbers(accepted);
-    let (before, earlier) = accepted.split_at(accepted.len() - count);
-    let mut state = State::start();
-    assert!(before.iter().all(|&token| state.feed(Some(Kind::from_number(token)))));
-
-    let mut search =
-        Search::looking_back(earlier, &numbers(rest), &costs(), &Options::default()).unwrap();
+/// How many tokens a whole search feeds, if it looks `back` tokens back from the error in `source`.
+fn feeds(source: &str, back: usize, has_fingerprints: bool) -> usize {
+    let (mut search, state) = at_error(source, back);
     let mut parser = Counting { copies: Copies::of(&state), has_fingerprints, feeds: 0 };
-    let outcome = search.run(Copies::ORIGIN, 1 << 56, || Ok(false), &mut parser);
+    let outcome = search.run(Copies::ORIGIN, NO_LIMIT, || Ok(false), &mut parser);
     assert!(matches!(outcome, Ok(Outcome::Repaired(_))), "{outcome:?}");
     parser.feeds
 }
@@ -51,7 +47,7 @@ fn the_tokens_that_are_fed_are_as_the_readme_says() {
     let four = [(0, 700), (20, 23_000), (100, 340_000)];
     for (unclosed, column) in [("let x = f(a + 1, b * 2", &one[..]), ("let x = ((((1", &four[..])] {
         for &(count, figure) in column {
-            let fed = feeds(&format!("{correct}{unclosed}"), count, &format!(";{correct}"), true);
+            let fed = feeds(&format!("{correct}{unclosed};{correct}"), count, true);
             assert!(fed.abs_diff(figure) <= figure / 20, "{fed} for {count} before `{unclosed}`");
         }
     }
@@ -60,7 +56,7 @@ fn the_tokens_that_are_fed_are_as_the_readme_says() {
 #[test]
 fn the_tokens_between_a_far_edit_and_the_rejected_one_take_no_memory() {
     // A `(` fits before each of a thousand numbers, and none of those paths is merged.
-    let sum = format!("let x = 1{}", " + 1".repeat(999));
-    let fed = Limits::new().memory(10 << 20).run(|| feeds(&sum, 2_000, ");", false));
+    let sum = format!("let x = 1{});", " + 1".repeat(999));
+    let fed = Limits::new().memory(10 << 20).run(|| feeds(&sum, 2_000, false));
     assert!(fed > 1_000_000);
 }

@@ -1,9 +1,8 @@
 //! What a user of the checker sees.
-use tiny::{check, BUDGET};
+mod common;
 
-fn messages(source: &str) -> Vec<String> {
-    check(source, BUDGET).unwrap()
-}
+use common::messages;
+use tiny::check;
 
 #[test]
 fn a_valid_program_has_no_messages() {

@@ -1,4 +1,7 @@
 //! However a run ends, each copy is released exactly once.
+mod common;
+
+use common::{at_error, NO_LIMIT};
 use std::cell::Cell;
 use std::collections::HashMap;
 use std::panic::{catch_unwind, AssertUnwindSafe};
@@ -6,7 +9,7 @@ use std::sync::atomic::{AtomicBool, Ordering};
 use std::{sync::mpsc, thread};
 use stet_repair::stet::{BoxError, Error, ErrorKind, Limits};
 use stet_repair::{InconsistentParser, Options, Outcome, Parser, Search};
-use tiny::{grammar::State, lexer::lex, lexer::Kind, recovery::costs};
+use tiny::{grammar::State, lexer::Kind, recovery::costs};
 
 const ORIGIN: u64 = 0;
 
@@ -72,13 +75,9 @@ impl Parser for Audit {
     }
 }
 
-/// A search that looks `back` tokens back from the first error in `source`, and the parser for it.
-fn at_error(source: &str, back: usize) -> (Search, Audit) {
-    let (tokens, mut ahead, mut state) = (lex(source), State::start(), State::start());
-    let first = tokens.iter().take_while(|token| ahead.feed(Some(token.kind))).count() - back;
-    assert!(tokens[..first].iter().all(|token| state.feed(Some(token.kind))));
-    let numbers: Vec<u32> = tokens[first..].iter().map(|token| token.kind as u32).collect();
-    let (earlier, rest) = numbers.split_at(back);
+/// The search that `at_error` gives, and an audit that has its state.
+fn audited(source: &str, back: usize) -> (Search, Audit) {
+    let (search, state) = at_error(source, back);
     let audit = Audit {
         live: HashMap::from([(ORIGIN, state)]),
         copies: 0,
@@ -88,7 +87,7 @@ fn at_error(source: &str, back: usize) -> (Search, Audit) {
         failing: 0..0,
         panics: false,
     };
-    (Search::looking_back(earlier, rest, &costs(), &Options::default()).unwrap(), audit)
+    (search, audit)
 }
 
 /// Runs that find repairs or end with a place to resume, each with and without looking back.
@@ -102,12 +101,12 @@ const RUNS: [(&str, usize, usize); 4] = [
 /// Fails each callback in turn, along with the `count - 1` that follow it.
 fn fail_each_callback(count: usize) {
     for (source, back, budget) in RUNS {
-        let (mut search, mut whole) = at_error(source, back);
+        let (mut search, mut whole) = audited(source, back);
         search.run(ORIGIN, budget, || Ok(false), &mut whole).unwrap();
         whole.assert_balanced();
 
         for (first, panics) in (0..whole.calls.get()).flat_map(|at| [(at, false), (at, true)]) {
-            let (mut search, mut audit) = at_error(source, back);
+            let (mut search, mut audit) = audited(source, back);
             (audit.failing, audit.panics) = (first..first + count, panics);
             let run = || search.run(ORIGIN, budget, || Ok(false), &mut audit);
             match catch_unwind(AssertUnwindSafe(run)) {
@@ -132,11 +131,11 @@ fn when_the_releases_after_a_failure_fail_too() {
 #[test]
 fn a_search_is_lost_once_a_callback_fails_and_a_new_one_works() {
     for (source, back, budget) in RUNS {
-        let (mut search, mut whole) = at_error(source, back);
+        let (mut search, mut whole) = audited(source, back);
         let expected = search.run(ORIGIN, budget, || Ok(false), &mut whole).unwrap();
 
         for (first, panics) in (0..whole.calls.get()).flat_map(|at| [(at, false), (at, true)]) {
-            let (mut search, mut audit) = at_error(source, back);
+            let (mut search, mut audit) = audited(source, back);
             (audit.failing, audit.panics) = (first..first + 1, panics);
             let run = || search.run(ORIGIN, budget, || Ok(false), &mut audit);
             assert!(!matches!(catch_unwind(AssertUnwindSafe(run)), Ok(Ok(_))));
@@ -147,7 +146,7 @@ fn a_search_is_lost_once_a_callback_fails_and_a_new_one_works() {
             assert_eq!(search.is_finished().unwrap_err().kind, ErrorKind::HandleClosed);
             assert_eq!(audit.calls.get(), calls);
 
-            let (mut new, _) = at_error(source, back);
+            let (mut new, _) = audited(source, back);
             assert_eq!(new.run(ORIGIN, budget, || Ok(false), &mut audit).unwrap(), expected);
             audit.assert_balanced();
         }
@@ -158,7 +157,7 @@ fn a_search_is_lost_once_a_callback_fails_and_a_new_one_works() {
 fn after_a_cancellation_at_any_point() {
     for (source, back, budget) in RUNS {
         for cancel_at in 1.. {
-            let ((mut search, mut audit), mut asked) = (at_error(source, back), 0);
+            let ((mut search, mut audit), mut asked) = (audited(source, back), 0);
             let is_canceled = || {
                 asked += 1;
                 Ok(asked == cancel_at)
@@ -176,7 +175,7 @@ fn after_a_cancellation_at_any_point() {
 #[test]
 fn after_an_earlier_token_is_rejected() {
     for budget in [0, 100_000] {
-        let (_, mut audit) = at_error("$", 0);
+        let (_, mut audit) = audited("$", 0);
         let earlier = [Kind::Let as u32; 2];
         let mut search =
             Search::looking_back(&earlier, &[], &costs(), &Options::default()).unwrap();
@@ -188,7 +187,7 @@ fn after_an_earlier_token_is_rejected() {
 
 /// A run that's mostly asked about cancellation while it holds one or two copies.
 fn far_reaching() -> (Search, Audit) {
-    at_error(&format!("let x = 1 2{};", " + 3".repeat(100)), 0)
+    audited(&format!("let x = 1 2{};", " + 3".repeat(100)), 0)
 }
 
 #[test]
@@ -236,7 +235,7 @@ fn when_a_cancellation_fails_or_panics_or_the_releases_after_it_do() {
 }
 
 fn hopeless() -> (Search, Audit) {
-    at_error(&format!("f{}", "(".repeat(100)), 0)
+    audited(&format!("f{}", "(".repeat(100)), 0)
 }
 
 #[test]
@@ -251,7 +250,7 @@ fn after_another_thread_cancels() {
                     started.take().map(|sender| sender.send(()));
                     Ok(canceled.load(Ordering::Relaxed))
                 };
-                let outcome = search.run(ORIGIN, 1 << 56, is_canceled, &mut audit);
+                let outcome = search.run(ORIGIN, NO_LIMIT, is_canceled, &mut audit);
                 assert_eq!(outcome.unwrap(), Outcome::Canceled);
                 audit.assert_balanced();
             });
@@ -266,7 +265,7 @@ fn after_the_memory_limit_is_reached() {
     for bytes in (0..20_000).step_by(16).chain((1..20).map(|n| n * 100_000)) {
         let (mut search, mut audit) = hopeless();
         let limits = Limits::new().memory(bytes);
-        let result = limits.run(|| search.run(ORIGIN, 1 << 56, || Ok(false), &mut audit));
+        let result = limits.run(|| search.run(ORIGIN, NO_LIMIT, || Ok(false), &mut audit));
         let Err(Error::Call(error)) = result else { panic!("it was stopped") };
         assert_eq!(search.is_finished().is_err(), error.handles_closed);
         assert!(error.handles_closed || audit.copies == 0);

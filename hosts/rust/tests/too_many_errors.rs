@@ -1,7 +1,7 @@
 //! The checker reports 100 errors at most, and says so if there are more.
 mod common;
 
-use common::run_command_on;
+use common::command::run_command_on;
 use std::time::{Duration, Instant};
 use tiny::{check, check_all};
 

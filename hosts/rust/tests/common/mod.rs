@@ -1,29 +1,42 @@
 //! Helpers that several of the test files share.
-use std::process::{Command, Output};
-use std::{fs, path::Path};
 
-/// What a run of the checker's command printed, and how it exited.
-#[derive(Debug, PartialEq)]
-pub struct Printed {
-    pub stdout: String,
-    pub stderr: String,
-    pub code: i32,
+// Each test file is a crate of its own, and uses only some of these.
+#![allow(dead_code)]
+
+pub mod command;
+pub mod countdown;
+
+use stet_repair::{Options, Search};
+use tiny::lexer::{lex, Kind};
+use tiny::{check, grammar::State, recovery::costs, BUDGET};
+
+/// The largest count or budget that the library takes.
+pub const NO_LIMIT: usize = 1 << 56;
+
+/// What the checker says about `source`, with its usual budget.
+pub fn messages(source: &str) -> Vec<String> {
+    check(source, BUDGET).unwrap()
 }
 
-pub fn run_command(arguments: &[&str]) -> Printed {
-    let Output { stdout, stderr, status } =
-        Command::new(env!("CARGO_BIN_EXE_tiny")).args(arguments).output().unwrap();
-    Printed {
-        stdout: String::from_utf8(stdout).unwrap(),
-        stderr: String::from_utf8(stderr).unwrap(),
-        code: status.code().unwrap(),
-    }
+/// The library's number for each token of `source`.
+pub fn numbers(source: &str) -> Vec<u32> {
+    lex(source).iter().map(|token| token.kind as u32).collect()
 }
 
-/// Runs the command on a file with these contents. Tests run side by side, so each needs a `name`
-/// of its own.
-pub fn run_command_on(name: &str, contents: impl AsRef<[u8]>) -> Printed {
-    let path = Path::new(env!("CARGO_TARGET_TMPDIR")).join(name);
-    fs::write(&path, contents).unwrap();
-    run_command(&[path.to_str().unwrap()])
+/// The state of the sample's parser once it has accepted these tokens.
+pub fn state_after(tokens: &[u32]) -> State {
+    let mut state = State::start();
+    assert!(tokens.iter().all(|&token| state.feed(Some(Kind::from_number(token)))));
+    state
+}
+
+/// A search that looks `back` tokens back from the first error in `source`, and the state to run it
+/// from. It has the sample's costs and the default options.
+pub fn at_error(source: &str, back: usize) -> (Search, State) {
+    let (tokens, mut ahead) = (numbers(source), State::start());
+    let failure = tokens.iter().take_while(|&&t| ahead.feed(Some(Kind::from_number(t)))).count();
+    let (accepted, rest) = tokens.split_at(failure);
+    let (before, earlier) = accepted.split_at(failure - back);
+    let search = Search::looking_back(earlier, rest, &costs(), &Options::default()).unwrap();
+    (search, state_after(before))
 }
