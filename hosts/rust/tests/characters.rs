@@ -2,6 +2,7 @@
 mod common;
 
 use common::messages;
+use std::char::UNICODE_VERSION;
 use tiny::lexer::{lex, Kind};
 
 #[test]
@@ -46,11 +47,16 @@ fn combines(c: char) -> bool {
         || matches!(c, '\u{f3e}' | '\u{f3f}' | '\u{1ce1}' | '\u{1cf7}' | '\u{abec}')
 }
 
+/// This test fails on a Rust whose Unicode version isn't 17, since `combines` follows Rust's version
+/// and the table in src/marks.rs doesn't. Either use a Rust that has Unicode 17, such as 1.95, or
+/// move the checker to the new version. To do that, list the table again as src/marks.rs says, add
+/// any new spacing mark that Rust doesn't escape to `combines`, and change the version in NOTES.md.
 #[test]
 fn every_combining_mark_continues_a_name_and_nothing_else() {
     let kinds = |text: String| lex(&text).iter().map(|token| token.kind).collect::<Vec<_>>();
     for c in ('\0'..=char::MAX).filter(|&c| !c.is_alphanumeric() && c != '_') {
-        assert_eq!(kinds(format!("a{c}b{c}{c}")) == [Kind::Name], combines(c), "{c:?}");
+        let is_one_name = kinds(format!("a{c}b{c}{c}")) == [Kind::Name];
+        assert_eq!(is_one_name, combines(c), "{c:?}, in Rust's Unicode {UNICODE_VERSION:?}");
         if combines(c) {
             for before in ["", "a ", "1", "1a", "$", "a\n"] {
                 let expected = [kinds(before.to_string()), vec![Kind::Unknown, Kind::Name]];

@@ -4,7 +4,7 @@ mod common;
 use common::{at_error, NO_LIMIT};
 use stet_repair::stet::{BoxError, Limits};
 use stet_repair::{Outcome, Parser};
-use tiny::copies::Copies;
+use tiny::{copies::Copies, BUDGET};
 
 struct Counting<'a> {
     copies: Copies<'a>,
@@ -59,4 +59,26 @@ fn the_tokens_between_a_far_edit_and_the_rejected_one_take_no_memory() {
     let sum = format!("let x = 1{});", " + 1".repeat(999));
     let fed = Limits::new().memory(10 << 20).run(|| feeds(&sum, 2_000, false));
     assert!(fed > 1_000_000);
+}
+
+/// Runs a search once, at the error in `source`.
+fn run_once(source: &str, back: usize, budget: usize) -> Outcome {
+    let (mut search, state) = at_error(source, back);
+    search.run(Copies::ORIGIN, budget, || Ok(false), &mut Copies::of(&state)).unwrap()
+}
+
+#[test]
+fn the_nearest_repairs_are_found_when_looking_back_a_million_tokens() {
+    // Every move feeds a million tokens, so this budget is for about six.
+    let source = "f();".repeat(250_000) + "f(a));";
+    let Outcome::Repaired(repairs) = run_once(&source, 1_000_004, 7_000_000) else {
+        panic!("there are repairs")
+    };
+    assert_eq!(repairs.iter().map(|repair| repair.back).collect::<Vec<_>>(), [0, 1, 1]);
+}
+
+#[test]
+fn a_million_earlier_tokens_are_not_fed_again_for_each_place_to_resume() {
+    let source = "f();".repeat(250_000) + &"$".repeat(1_000_000);
+    assert_eq!(run_once(&source, 1_000_000, BUDGET), Outcome::OutOfBudget(Some(1_000_000)));
 }
