@@ -247,8 +247,15 @@ fn Case.search(self) -> Search {
   search
 }
 
-// Gives one search each of the budgets in turn, and returns the last outcome.
-fn Case.run(self, budgets: [Size], fingerprints: Fingerprints = :exact) -> Outcome {
+// How a search ended, and how many tokens it fed in all.
+data Run { outcome: Outcome, is_finished: Bool, feeds: Int }
+
+fn Run.repairs(self) -> List<Repair> {
+  if @outcome is :repaired(repairs) { repairs } else { [] }
+}
+
+// Gives one search each of the budgets in turn, until it's finished.
+fn Case.run(self, budgets: [Size], fingerprints: Fingerprints = :exact) -> Run {
   var fake = @parser(fingerprints)
   var search = @search(), outcome = Outcome.canceled
   for budget in budgets {
@@ -257,47 +264,31 @@ fn Case.run(self, budgets: [Size], fingerprints: Fingerprints = :exact) -> Outco
     if search.is_finished() { break }
   }
 
-  outcome
-}
-
-fn repairs_in(outcome: Outcome) -> List<Repair> {
-  if outcome is :repaired(repairs) { repairs } else { [] }
+  Run { outcome, is_finished: search.is_finished(), feeds: fake.feeds }
 }
 
 // This is enough for every repair up to `max_cost`, even with no merging. Each earlier token is
 // another place to start from.
-fn Case.ample(self) -> Size { 20_000 + 5000 * @earlier }
+fn Case.full_budget(self) -> Size { 20_000 + 5000 * @earlier }
 
-// The repairs that a search returns, up to the cost that the model looks at.
-fn Case.found(self, fingerprints: Fingerprints) -> List<Repair> {
-  repairs_in(@run([@ample()], fingerprints)).filter(repair => repair.cost <= @max_cost)
+// One run with the full budget, or none if that doesn't finish the search.
+fn Case.finished_run(self, fingerprints: Fingerprints = :exact) -> Run? {
+  run = @run([@full_budget()], fingerprints)
+  if run.is_finished { run } else { none }
 }
 
-test "the repairs are the model's best, with or without merging" (seed: u64) {
+test "the repairs are the model's best, in its order, with or without merging" (seed: u64) {
   case = each_case(seed)
-  expected = case.expected()
-  outcome = case.run([case.ample()], each(Fingerprints.exact, :absent))
-  found = repairs_in(outcome).filter(repair => repair.cost <= case.max_cost)
-  expect found == expected.first_items(case.options.max_repairs)
-  expect repairs_in(outcome).size <= case.options.max_repairs
-}
-
-test "merging changes neither the repairs nor their order" (seed: u64) {
-  case = each_case(seed)
-  expect case.found(:exact) == case.found(:absent)
-}
-
-// How many tokens a search feeds, or none if it doesn't finish.
-fn Case.feeds(self, fingerprints: Fingerprints) -> Int? {
-  var fake = @parser(fingerprints), search = @search()
-  _ = with Parser = edit fake { search.run(origin, @ample(), () => false) }
-  if search.is_finished() { fake.feeds } else { none }
+  repairs = case.run([case.full_budget()], each(Fingerprints.exact, :absent)).repairs()
+  found = repairs.filter(repair => repair.cost <= case.max_cost)
+  expect found == case.expected().first_items(case.options.max_repairs)
+  expect repairs.size <= case.options.max_repairs
 }
 
 test "merging never makes a search feed more" (seed: u64) {
   case = each_case(seed)
-  apart = case.feeds(:absent) else return
-  expect case.feeds(:exact) is some(merged) and merged <= apart
+  apart = case.finished_run(:absent) else return
+  expect case.finished_run(:exact) is some(merged) and merged.feeds <= apart.feeds
 }
 
 test "no token is fed for a costlier repair once there's no room for it" (seed: u64) {
@@ -307,7 +298,7 @@ test "no token is fed for a costlier repair once there's no room for it" (seed: 
   extra_cost = u32(last.cost - case.expected()[0].cost)
   tight = Case { ..case, options: Options { ..case.options, extra_cost } }
   fingerprints = each(Fingerprints.exact, :absent)
-  expect case.feeds(fingerprints) == tight.feeds(fingerprints)
+  expect case.finished_run(fingerprints)?.feeds == tight.finished_run(fingerprints)?.feeds
 }
 
 // The model's costs are only 1 and 2.
@@ -320,14 +311,15 @@ test "multiplying all the costs changes nothing else" (seed: u64) {
   })
 
   options = Options { ..case.options, extra_cost: case.options.extra_cost * factor }
-  expect repairs_in(Case { ..case, costs, options }.run([2000]))
-    == repairs_in(case.run([2000])).map(repair => Repair { ..repair, cost: repair.cost * factor })
+  expect Case { ..case, costs, options }.run([2000]).repairs()
+    == case.run([2000]).repairs().map(repair => Repair { ..repair, cost: repair.cost * factor })
 }
 
 test "a search that's run a little at a time ends the same way" (seed: u64, budget: u8) {
   case = each_case(seed)
   if case.expected().is_empty() { return }
-  expect case.run(List.filled(case.ample(), 1 + budget % 8)) == case.run([case.ample()])
+  in_pieces = case.run(List.filled(case.full_budget(), 1 + budget % 8))
+  expect in_pieces.outcome == case.run([case.full_budget()]).outcome
 }
 
 // What a whole search proposes, if it's canceled after each of these numbers of steps in turn.
@@ -364,7 +356,8 @@ test "with no budget, the place to resume is the first that works" (seed: u64) {
   case = each_case(seed)
   state = case.state_after(case.earlier)
   places = List.filled_by(case.tokens.size - case.earlier + 1, skipped => case.earlier + skipped)
-  expect case.run([0]) == :out_of_budget(places.find_where(at => case.can_continue(state, at)))
+  first = places.find_where(at => case.can_continue(state, at))
+  expect case.run([0]).outcome == :out_of_budget(first)
 }
 
 // Whether the steps fit the input, and let the parser continue.
@@ -387,12 +380,11 @@ fn Case.is_repaired_by(self, repair: Repair) -> Bool {
 test "no budget and no bad fingerprint lets a wrong repair through" (seed: u64, budget: u8) {
   case = each_case(seed)
   fingerprints = each(Fingerprints.all)
-  outcome = case.run([budget], fingerprints) catch InconsistentParser(_) {
+  repairs = case.run([budget], fingerprints).repairs() catch InconsistentParser(_) {
     expect fingerprints == :colliding
     return
   }
 
-  repairs = repairs_in(outcome)
   expect repairs.all(repair => case.is_repaired_by(repair))
   expect repairs.map(repair => repair.cost).is_sorted()
 }
@@ -400,8 +392,8 @@ test "no budget and no bad fingerprint lets a wrong repair through" (seed: u64, 
 test "a run that's cut short gives the cheapest repair or none" (seed: u64, budget: u8) {
   case = each_case(seed)
   cheapest = case.expected().first() else return
-  outcome = case.run([budget])
-  expect outcome is :out_of_budget(_) or repairs_in(outcome).first()?.cost == cheapest.cost
+  run = case.run([budget])
+  expect run.outcome is :out_of_budget(_) or run.repairs().first()?.cost == cheapest.cost
 }
 
 fn Case.limited_to(self, max_repairs: Size) -> Case {
@@ -410,9 +402,8 @@ fn Case.limited_to(self, max_repairs: Size) -> Case {
 
 // The whole list of a search that finishes, unless it has over 2,000 repairs.
 fn Case.whole_list(self) -> List<Repair>? {
-  var fake = @parser(), search = @limited_to(2001).search()
-  outcome = with Parser = edit fake { search.run(origin, @ample(), () => false) }
-  if search.is_finished() and repairs_in(outcome).size <= 2000 { repairs_in(outcome) } else { none }
+  run = try @limited_to(2001).finished_run()
+  if run.repairs().size <= 2000 { run.repairs() } else { none }
 }
 
 test "favorites only reorder the repairs, and only those that tie" (seed: u64) {
@@ -429,9 +420,10 @@ test "a limit gives the start of the whole list, however it's searched" (seed: u
   whole = case.whole_list() else return
   if whole.is_empty() or whole.any(repair => repair.cost > case.max_cost) { return }
   limit = 1 + Int(budget) / 8 % whole.size
-  budgets: List<Size> = List.filled(case.ample(), each(1 + Int(budget) % 8, case.ample()))
-  outcome = case.limited_to(limit).run(budgets, each(Fingerprints.exact, :absent))
-  expect repairs_in(outcome) == whole[..limit]
+  full = case.full_budget()
+  budgets: List<Size> = List.filled(full, each(1 + Int(budget) % 8, full))
+  run = case.limited_to(limit).run(budgets, each(Fingerprints.exact, :absent))
+  expect run.repairs() == whole[..limit]
 }
 
 test "favorites change no place to resume, and no repair that a budget finds" (
@@ -439,10 +431,10 @@ test "favorites change no place to resume, and no repair that a budget finds" (
   budget: u8,
 ) {
   case = each_case(seed).limited_to(1 << 56)
-  outcome = case.run([budget])
+  favored = case.run([budget])
   without = Case { ..case, favorites: [] }.run([budget])
-  expect Set.of(repairs_in(outcome)) == Set.of(repairs_in(without))
-  if outcome is not :repaired(_) { expect outcome == without }
+  expect Set.of(favored.repairs()) == Set.of(without.repairs())
+  if favored.outcome is not :repaired(_) { expect favored.outcome == without.outcome }
 }
 
 // The same error, for a caller that only gives the last `count` of the earlier tokens.
@@ -451,18 +443,12 @@ fn Case.keeping(self, count: Size) -> Case {
   Case { ..self, start: @state_after(dropped), tokens: @tokens[dropped..], earlier: count }
 }
 
-// The first repair of a search that finishes, if it has one.
-fn Case.best(self) -> Repair? {
-  var fake = @parser(), search = @search()
-  outcome = with Parser = edit fake { search.run(origin, @ample(), () => false) }
-  if search.is_finished() { repairs_in(outcome).first() } else { none }
-}
-
 test "looking back never makes the first repair costlier, or get less far" (seed: u64) {
   case = each_case_looking_back(seed)
-  without = case.keeping(each(0, case.earlier / 2)).best() else return
-  if case.feeds(:exact) is none { return }
-  best = case.best() else panic("a repair was lost")
+  shorter = case.keeping(each(0, case.earlier / 2)).finished_run() else return
+  without = shorter.repairs().first() else return
+  longer = case.finished_run() else return
+  best = longer.repairs().first() else panic("a repair was lost")
   expect (best.cost, -best.reach) <= (without.cost, -without.reach)
 }
 
