@@ -3,23 +3,7 @@ import ./search/fakes {
 }
 import ./search/parser { Parser }
 import ./search/steps { Step }
-
-const ample = 100_000
-const endless = 1 << 56
-
-// Searches where the fake parser has accepted `before`, and `rest` is still to come.
-fn outcome_at(
-  before: Str,
-  rest: Str,
-  options: Options = Options {},
-  costs: [TokenCosts] = unit_costs,
-  budget: Size = ample,
-) -> Outcome {
-  var fake = parser_after(before), search = Search.new(tokens_of(rest), costs, options)
-  outcome = with Parser = edit fake { search.run(origin, budget, () => false) }
-  expect fake.copies.is_empty()
-  outcome
-}
+import ./tests/examples { Example, ample, arithmetic, no_limit, parentheses }
 
 fn Outcome.steps(self) -> List<List<Step>> {
   :repaired(repairs) = self else return []
@@ -29,20 +13,20 @@ fn Outcome.steps(self) -> List<List<Step>> {
 fn all_of(texts: [Str]) -> List<List<Step>> { texts.map(text => steps_of(text)) }
 
 test "a missing operator has three repairs, two of which were merged" {
-  expect outcome_at("n", "n+n").steps() == all_of(["dn", "i+", "i*"])
+  expect arithmetic("n", "n+n").outcome().steps() == all_of(["dn", "i+", "i*"])
 }
 
 test "unclosed parentheses are closed at the end of the input" {
-  expect outcome_at("(((n", "")
+  expect arithmetic("(((n", "").outcome()
     == :repaired([Repair { steps: steps_of("i) i) i)"), cost: 3, reach: 1 }])
 }
 
 test "a token is replaced by an insertion and then a deletion, and never the other way round" {
-  expect outcome_at("n+", "?").steps() == all_of(["in d?"])
+  expect arithmetic("n+", "?").outcome().steps() == all_of(["in d?"])
 }
 
 test "two errors that are close together get one repair" {
-  expect outcome_at("n", "?+?n").steps() == all_of(["d? a+ d?"])
+  expect arithmetic("n", "?+?n").outcome().steps() == all_of(["d? a+ d?"])
 }
 
 test "of two repairs that cost the same, the one that gets further is first" {
@@ -50,7 +34,8 @@ test "of two repairs that cost the same, the one that gets further is first" {
   var costs = copy unit_costs
   costs[tokens_of("+")[0]].insert = 2
   costs[tokens_of("*")[0]].insert = none
-  :repaired(repairs) = outcome_at("n", "(n+n+n)", costs: costs) else panic("it has repairs")
+  :repaired(repairs) =
+    arithmetic("n", "(n+n+n)", costs: costs).outcome() else panic("it has repairs")
   expect repairs == [
     Repair { steps: steps_of("i+"), cost: 2, reach: 8 },
     Repair { steps: steps_of("d( dn"), cost: 2, reach: 6 },
@@ -61,83 +46,77 @@ test "of two repairs that cost the same, the one that gets further is first" {
 // Deleting the `?` only gets that far. Inserting `(` too, in either of two places, gets to the end.
 fn scores_with_stray(stray: Size, options: Options) -> List<(Int, Size)> {
   rest = "?" + "n+".repeat(stray / 2 - 1) + "n)"
-  :repaired(repairs) = outcome_at("n+", rest, options, budget: endless) else return []
+  :repaired(repairs) = arithmetic("n+", rest, options).outcome(no_limit) else return []
   repairs.map(repair => (repair.cost, repair.reach))
 }
 
 test scores_with_stray {
   // The default lookahead is 250.
-  20, Options {}                         => [(1, 20), (2, 22), (2, 22)]
-  248, Options {}                        => [(1, 248), (2, 250), (2, 250)]
-  250, Options {}                        => [(1, 250)]
-  252, Options {}                        => [(1, 250)]
-  70_000, Options { lookahead: 1 << 56 } => [(1, 70_000), (2, 70_002), (2, 70_002)]
+  20, Options {}                          => [(1, 20), (2, 22), (2, 22)]
+  248, Options {}                         => [(1, 248), (2, 250), (2, 250)]
+  250, Options {}                         => [(1, 250)]
+  252, Options {}                         => [(1, 250)]
+  70_000, Options { lookahead: no_limit } => [(1, 70_000), (2, 70_002), (2, 70_002)]
 }
 
 test "a mistake is part of the repair if it's among the required tokens, however many they are" {
   required = each(4, 20, 300)
   rest = "?" + "+n".repeat(required / 2 - 1) + "+?n"
   between = "a+ an ".repeat(required / 2 - 1) + "a+"
-  expect outcome_at("n", rest, Options { required, extra_cost: 0 }, budget: endless).steps()
+  expect arithmetic("n", rest, Options { required, extra_cost: 0 }).outcome(no_limit).steps()
     == all_of(["d? {between} d?"])
-  expect outcome_at("n", rest, Options { required: required - 1, extra_cost: 0 }).steps()
+  expect arithmetic("n", rest, Options { required: required - 1, extra_cost: 0 }).outcome().steps()
     == all_of(["d?"])
 }
 
 test "a costlier repair is shown last, if it gets further" {
-  :repaired(repairs) = outcome_at("n", "?+n+n)") else panic("it has repairs")
+  :repaired(repairs) = arithmetic("n", "?+n+n)").outcome() else panic("it has repairs")
   expect repairs == [
     Repair { steps: steps_of("d?"), cost: 1, reach: 5 },
     Repair { steps: steps_of("d? a+ i("), cost: 2, reach: 7 },
   ]
-  expect outcome_at("n", "?+n+n)", Options { extra_cost: 0 }).steps() == all_of(["d?"])
+  expect arithmetic("n", "?+n+n)", Options { extra_cost: 0 }).outcome().steps() == all_of(["d?"])
 }
 
 test "nothing costlier is tried once there are max_repairs, even if they were merged" {
   // Inserting `+` or `*` leads to one state, and then gets as far as the `?`.
   var costs = copy unit_costs
   costs[tokens_of("n")[0]].delete = 5
-  var fake = FakeParser { ..parser_after("n"), fingerprints: each(Fingerprints.absent, :exact) }
   options = Options { max_repairs: 2, extra_cost: 1000 }
-  var search = Search.new(tokens_of("n+".repeat(50) + "?"), costs, options)
-  outcome = with Parser = edit fake { search.run(origin, 1000, () => false) }
-  expect outcome.steps() == all_of(["i+", "i*"]) and search.is_finished()
+  rest = "n+".repeat(50) + "?"
+  expect arithmetic("n", rest, options, costs).outcome(1000).steps() == all_of(["i+", "i*"])
 }
 
 test "the caller's costs decide what's cheapest" {
   var costs = copy unit_costs
   costs[tokens_of("n")[0]].delete = 5
   costs[tokens_of("+")[0]].insert = 2
-  expect outcome_at("n", "n", costs: costs).steps() == all_of(["i*"])
+  expect arithmetic("n", "n", costs: costs).outcome().steps() == all_of(["i*"])
 }
 
 test "there's no repair if what's missing may not be inserted" {
   costs = unit_costs.map(_ => TokenCosts { insert: none })
-  expect outcome_at("(n", "+n", costs: costs) == :no_repair
+  expect arithmetic("(n", "+n", costs: costs).outcome() == :no_repair
 }
 
 test "each of many kinds of token is offered, whether or not they lead to the same state" {
   kinds = 300
   modes = [false, true].map(can_end => Mode { next: List.filled(kinds, some(u8(1))), can_end })
-  fingerprints = each(Fingerprints.exact, :absent)
-  var fake = FakeParser { grammar: :automaton(modes), fingerprints }
-  var search = Search.new([], List.filled(kinds, TokenCosts {}), Options { max_repairs: 1000 })
-  outcome = with Parser = edit fake { search.run(origin, ample, () => false) }
+  search = Search.new([], List.filled(kinds, TokenCosts {}), Options { max_repairs: 1000 })
+  outcome = Example { parser: FakeParser { grammar: :automaton(modes) }, search }.outcome()
   expect outcome.steps() == List.filled_by(kinds, kind => List.filled(1, Step.insert(u32(kind))))
 }
 
 test "repairs that are merged don't crowd out one that comes between them" {
   // Any one token will do. The first and the last kind lead to the same state.
   modes = [false, true, true].map(can_end => Mode { next: [u8(1), u8(2), u8(1)], can_end })
-  fingerprints = each(Fingerprints.absent, :exact)
-  var fake = FakeParser { grammar: :automaton(modes), fingerprints }
-  var search = Search.new([], unit_costs[..3], Options { max_repairs: 2 })
-  outcome = with Parser = edit fake { search.run(origin, ample, () => false) }
+  search = Search.new([], unit_costs[..3], Options { max_repairs: 2 })
+  outcome = Example { parser: FakeParser { grammar: :automaton(modes) }, search }.outcome()
   expect outcome.steps() == [[Step.insert(0)], [Step.insert(1)]]
 }
 
 test "input that has no error needs no steps" {
-  expect outcome_at("n", "+n") == :repaired([Repair { steps: [], cost: 0, reach: 3 }])
+  expect arithmetic("n", "+n").outcome() == :repaired([Repair { steps: [], cost: 0, reach: 3 }])
 }
 
 test "a token that has no costs is refused" {
@@ -147,12 +126,12 @@ test "a token that has no costs is refused" {
 fn search_of(rest: Str) -> Search { Search.new(tokens_of(rest), unit_costs, Options {}) }
 
 test "a search that runs out of budget gives the first place where parsing can resume" {
-  expect outcome_at("n", "??+n?+n+n", budget: each(0, 1, 20)) == :out_of_budget(5)
+  expect arithmetic("n", "??+n?+n+n").outcome(each(0, 1, 20)) == :out_of_budget(5)
 }
 
 test "the end of the input is a place to resume only if the parser can finish there" {
-  expect outcome_at("n", "???", budget: 1) == :out_of_budget(3)
-  expect outcome_at("(n", "???", budget: 1) == :out_of_budget(none)
+  expect arithmetic("n", "???").outcome(1) == :out_of_budget(3)
+  expect arithmetic("(n", "???").outcome(1) == :out_of_budget(none)
 }
 
 test "a search with no end stops at its budget" with Parser = parser_after("(n") {
@@ -200,7 +179,7 @@ test "a canceled search has released its states, and can carry on"
   })
 
   expect outcome == :canceled and asked == cancel_at and Parser.copies.is_empty()
-  expect search.run(origin, ample, () => false) == outcome_at("((n", "?+")
+  expect search.run(origin, ample, () => false) == arithmetic("((n", "?+").outcome()
 }
 
 test "looking for a place to resume can be canceled" with Parser = parser_after("n") {
@@ -229,8 +208,8 @@ fn looking_far_back(count: Size) -> Search {
 // A parser, a search that does that work, and a budget for it.
 fn LongWork.prepare(self) -> (FakeParser, Search, Size) {
   sums = tokens_of("?" + "+n".repeat(200))
-  far = Options { lookahead: endless }
-  strict = Options { required: endless }
+  far = Options { lookahead: no_limit }
+  strict = Options { required: no_limit }
   match self {
     :reach => (parser_after("n"), Search.new(sums, unit_costs, far), 10)
     :required_tokens => (parser_after("n"), Search.new(sums, unit_costs, strict), 10)
@@ -335,9 +314,7 @@ test "merging saves most of the work" { expect 10 * feeds_with(:exact) < feeds_w
 
 test "a finished search whose next run is canceled is unfinished, until a run returns its repairs"
     with Parser = FakeParser { grammar: :balanced } {
-  var costs = copy unit_costs
-  costs[tokens_of(")")[0]].delete = 2
-  var search = Search.new(tokens_of(")" + "()".repeat(100)), costs, Options {})
+  var search = parentheses("", ")" + "()".repeat(100)).search
   expected = Outcome.repaired([Repair { steps: steps_of("i("), cost: 1, reach: 202 }])
   expect search.run(origin, ample, () => false) == expected and search.is_finished()
   expect search.run(origin, ample, () => true) == :canceled and not search.is_finished()

@@ -59,7 +59,8 @@ test "nothing is merged without a fingerprint" {
   expect graph.add_step(start, "i*", 1, none) is not none
 }
 
-test "a few of 2^100 paths are listed at once" {
+// A graph that has 2^100 paths to the node that's returned. Each step inserts `+` or `*`.
+fn forked_graph() -> (Graph, NodeId) {
   var graph = Graph.new()
   var last = graph.add_root(0, 0)
   for cost in 1..=100 {
@@ -68,6 +69,11 @@ test "a few of 2^100 paths are listed at once" {
     expect graph.add_step(from, "i*", cost, u64(cost)) is none
   }
 
+  (graph, last)
+}
+
+test "a few of 2^100 paths are listed at once" {
+  (graph, last) = forked_graph()
   paths = graph.paths([last], plain, 5, never_cancel)
   expect Set.of(paths).size == 5 and paths.all(path => path.steps.size == 100)
 }
@@ -133,13 +139,7 @@ test "favored paths are listed first, whichever roots they leave, and the limit 
 }
 
 test "the favored few of 2^100 paths are listed at once" {
-  var graph = Graph.new()
-  var last = graph.add_root(0, 0)
-  for cost in 1..=100 {
-    from = last
-    last = graph.add_step(from, "i+", cost, u64(cost)) else panic("it's new")
-    expect graph.add_step(from, "i*", cost, u64(cost)) is none
-  }
+  (graph, last) = forked_graph()
 
   // Only the first step is chosen by the favorite.
   start = "i* " + "i+ ".repeat(98)

@@ -1,54 +1,35 @@
 // Repairs that start before the rejected token, mostly with README.md's balanced parentheses.
 
-import /repair { Outcome, Search, UnknownToken }
-import /search/fakes { FakeParser, Fingerprints, origin, steps_of, tokens_of, unit_costs }
+import ./examples { ample, no_limit, parentheses, tied }
+import /repair { Search, UnknownToken }
+import /search/fakes { FakeParser, Fingerprints, origin, steps_of, unit_costs }
 import /search/input { Options }
 import /search/parser { Parser }
 import /search/vetting { InconsistentParser, Repair }
 
-const ample = 100_000
-
 with Parser = FakeParser { grammar: :balanced }
 
-fn search_of(earlier: Str, rest: Str, options: Options = Options {}) -> Search {
-  var costs = copy unit_costs
-  costs[tokens_of(")")[0]].delete = 2
-  Search.looking_back(tokens_of(earlier), tokens_of(rest), costs, options)
-}
-
-fn outcome_of(earlier: Str, rest: Str, options: Options = Options {}) -> Outcome {
-  var fake = FakeParser { grammar: :balanced, fingerprints: each(Fingerprints.exact, :absent) }
-  var search = search_of(earlier, rest, options)
-  outcome = with Parser = edit fake { search.run(origin, ample, () => false) }
-  expect search.is_finished() and fake.copies.is_empty()
-  outcome
-}
-
-// Repairs of one cost and reach, each given by how far back it starts and its steps.
-fn tied(cost: Int, reach: Size, repairs: [(Size, Str)]) -> Outcome {
-  :repaired(repairs.map(((back, steps)) => Repair { back, steps: steps_of(steps), cost, reach }))
-}
-
 test "of repairs that tie, those that start nearer the rejected token come first" {
-  expect outcome_of("()", ")(")
+  expect parentheses("()", ")(").outcome()
     == tied(2, 3, [(0, "i( a) d("), (0, "i( a) a( i)"), (1, "i( a) a) d(")])
 }
 
 test "with no earlier tokens, every repair starts at the rejected one" {
-  expect outcome_of("", ")(") == tied(2, 3, [(0, "i( a) d("), (0, "i( a) a( i)")])
+  expect parentheses("", ")(").outcome() == tied(2, 3, [(0, "i( a) d("), (0, "i( a) a( i)")])
 }
 
 test "a repair can start by inserting before an earlier token, or by deleting one" {
-  expect outcome_of("(()", "") == tied(1, 1, [(0, "i)"), (1, "i)"), (2, "d(")])
+  expect parentheses("(()", "").outcome() == tied(1, 1, [(0, "i)"), (1, "i)"), (2, "d(")])
 }
 
 test "earlier tokens don't count among the required ones" {
   // Inserting `(` 6 back lets the parser accept seven tokens, but only one of those is required.
-  expect outcome_of("()()()", "))") == tied(2, 3, [(0, "i( i("), (0, "i( a) i("), (1, "i( i(")])
+  expect parentheses("()()()", "))").outcome()
+    == tied(2, 3, [(0, "i( i("), (0, "i( a) i("), (1, "i( i(")])
 }
 
 test "a repair can edit again from the rejected token on, however far back its last edit was" {
-  outcome = outcome_of("()()", "))", Options { max_repairs: 1 << 56 })
+  outcome = parentheses("()()", "))", Options { max_repairs: no_limit }).outcome()
   :repaired(repairs) = outcome else panic("there are repairs")
   expect repairs.size == 19 and repairs.all(repair => repair.cost == 2 and repair.reach == 3)
   expect List.filled_by(5, back => repairs.count(repair => repair.back == back)) == [2, 3, 4, 5, 5]
@@ -65,25 +46,26 @@ test "a repair can edit again from the rejected token on, however far back its l
 
 test "a parser that has fingerprints for only some states gets the same repairs" {
   Parser.fingerprints = each(Fingerprints.at_even_depths, :at_odd_depths)
-  options = Options { max_repairs: 1 << 56 }
-  var search = search_of("()()", "))", options)
+  options = Options { max_repairs: no_limit }
+  var search = parentheses("()()", "))", options).search
   outcome = search.run(origin, ample, () => false)
   expect outcome is :repaired(repairs) and repairs.size == 19
-  expect outcome == outcome_of("()()", "))", options)
+  expect outcome == parentheses("()()", "))", options).outcome()
 }
 
 test "with no lookahead, a costlier repair can't get further" {
-  expect outcome_of("", ")()())") == :repaired([
+  expect parentheses("", ")()())").outcome() == :repaired([
     Repair { steps: steps_of("i("), cost: 1, reach: 5 },
     Repair { steps: steps_of("i( i("), cost: 2, reach: 7 },
     Repair { steps: steps_of("i( a) i("), cost: 2, reach: 7 },
   ])
 
-  expect outcome_of("", ")()())", Options { lookahead: 0 }) == tied(1, 0, [(0, "i(")])
+  expect parentheses("", ")()())", Options { lookahead: 0 }).outcome() == tied(1, 0, [(0, "i(")])
 }
 
 test "with one token required, edits are only apart if the later is at the rejected token" {
-  expect outcome_of("()", "))", Options { required: 1, max_repairs: 1 << 56 }) == :repaired([
+  options = Options { required: 1, max_repairs: no_limit }
+  expect parentheses("()", "))", options).outcome() == :repaired([
     Repair { back: 0, steps: steps_of("i("), cost: 1, reach: 1 },
     Repair { back: 1, steps: steps_of("i("), cost: 1, reach: 1 },
     Repair { back: 2, steps: steps_of("i("), cost: 1, reach: 1 },
@@ -96,12 +78,12 @@ test "with one token required, edits are only apart if the later is at the rejec
 }
 
 test "the place to resume counts from the rejected token" {
-  var search = search_of("()", "))()")
+  var search = parentheses("()", "))()").search
   expect search.run(origin, 0, () => false) == :out_of_budget(2) and Parser.copies.is_empty()
 }
 
 test "an earlier token that's rejected fails the run, whatever the budget" {
-  var search = search_of("())", "))()")
+  var search = parentheses("())", "))()").search
   expect search.run(origin, each(0, 1, ample), () => false) fails InconsistentParser {}
   expect Parser.copies.is_empty()
   expect search.run(origin, each(0, ample), () => false) fails InconsistentParser {}
@@ -121,8 +103,9 @@ test "a token that has no costs is refused, by its position among all that were 
 
 // The repairs of cost 1 for a `)` that comes after 200 numbers, each with a `+` but the last.
 fn starts_of_repairs(budget: Size) -> List<Size> {
-  var fake = FakeParser {}
-  var search = search_of("n+".repeat(199) + "n", ")", Options { max_repairs: 1000 })
+  // This takes only the costs from the parentheses, and has the arithmetic parser.
+  example = parentheses("n+".repeat(199) + "n", ")", Options { max_repairs: 1000 })
+  var fake = FakeParser {}, search = example.search
   outcome = with Parser = edit fake { search.run(origin, budget, () => false) }
   :repaired(repairs) = outcome else return []
   repairs.map(repair => repair.back)
