@@ -52,21 +52,10 @@ impl Kind {
         })
     }
 
-    fn of(text: &str) -> Kind {
-        if let Some(kind) = Kind::ALL.into_iter().find(|kind| kind.spelling() == Some(text)) {
-            kind
-        } else if text.chars().all(|c| c.is_ascii_digit()) {
-            Number
-        } else if text.starts_with(begins_name) {
-            Name
-        } else {
-            Unknown
-        }
+    /// The keyword or the punctuation that's written this way, if there is one.
+    fn spelled(text: &str) -> Option<Kind> {
+        Kind::ALL.into_iter().find(|kind| kind.spelling() == Some(text))
     }
-}
-
-fn begins_name(c: char) -> bool {
-    c.is_alphabetic() || c == '_'
 }
 
 /// A token, and where it begins. Lines and columns count from 1.
@@ -81,28 +70,52 @@ pub struct Token<'a> {
 pub fn lex(source: &str) -> Vec<Token<'_>> {
     // Some editors begin every file with a byte order mark.
     let source = source.strip_prefix('\u{feff}').unwrap_or(source);
-    let is_word = |c: char| c.is_alphanumeric() || c == '_';
-    let is_in_name = |c: char| is_word(c) || (!c.is_ascii() && is_combining_mark(c));
     let mut tokens = Vec::new();
     for (line, mut rest) in (1..).zip(source.lines()) {
         let mut column = 1;
         while let Some(first) = rest.chars().next() {
-            let size = if begins_name(first) {
-                rest.find(|c| !is_in_name(c)).unwrap_or(rest.len())
-            } else if is_word(first) {
-                rest.find(|c| !is_word(c)).unwrap_or(rest.len())
+            let text = if first.is_whitespace() {
+                &rest[..first.len_utf8()]
             } else {
-                first.len_utf8()
+                let (kind, text) = first_token(first, rest);
+                tokens.push(Token { kind, text, line, column });
+                text
             };
-            let (text, after) = rest.split_at(size);
-            if !first.is_whitespace() {
-                tokens.push(Token { kind: Kind::of(text), text, line, column });
-            }
             column += text.chars().count();
-            rest = after;
+            rest = &rest[text.len()..];
         }
     }
     tokens
+}
+
+/// The kind and the text of the token at the start of `rest`, whose first character is `first`.
+fn first_token(first: char, rest: &str) -> (Kind, &str) {
+    if let Some(name) = leading_name(rest) {
+        (Kind::spelled(name).unwrap_or(Name), name)
+    } else if first.is_numeric() {
+        // A word such as `12ab` is one unknown token, and not a number and then a name.
+        let word = leading(rest, is_in_word);
+        (if word.bytes().all(|byte| byte.is_ascii_digit()) { Number } else { Unknown }, word)
+    } else {
+        let symbol = &rest[..first.len_utf8()];
+        (Kind::spelled(symbol).unwrap_or(Unknown), symbol)
+    }
+}
+
+/// A name begins with a letter or `_`, and goes on with those, digits and combining marks. So does
+/// a keyword.
+fn leading_name(rest: &str) -> Option<&str> {
+    rest.starts_with(|c: char| c.is_alphabetic() || c == '_')
+        .then(|| leading(rest, |c| is_in_word(c) || is_combining_mark(c)))
+}
+
+fn is_in_word(c: char) -> bool {
+    c.is_alphanumeric() || c == '_'
+}
+
+/// The start of `text`, up to the first character that doesn't belong.
+fn leading(text: &str, belongs: impl Fn(char) -> bool) -> &str {
+    &text[..text.find(|c| !belongs(c)).unwrap_or(text.len())]
 }
 
 #[cfg(test)]

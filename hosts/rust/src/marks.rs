@@ -1,6 +1,11 @@
 //! Unicode's combining marks, which Rust's standard library has no test for.
 
 pub fn is_combining_mark(c: char) -> bool {
+    // No mark is ASCII and most source is, so this saves a search at the end of nearly every name.
+    if c.is_ascii() {
+        return false;
+    }
+
     let code = u32::from(c);
     let next = MARKS.partition_point(|&(_, last)| last < code);
     MARKS.get(next).is_some_and(|&(first, _)| first <= code)
