@@ -19,7 +19,9 @@ pub fn check(source: &str, budget: usize) -> Result<Vec<String>, Box<dyn Error>>
     check_up_to(source, budget, MAX_ERRORS)
 }
 
-/// Returns a message for each syntax error, however many there are.
+/// Returns a message for each syntax error, however many there are. This is only for the tests,
+/// which compare `check` with it and run it on large files. The command never calls it.
+#[doc(hidden)]
 pub fn check_all(source: &str, budget: usize) -> Result<Vec<String>, Box<dyn Error>> {
     check_up_to(source, budget, usize::MAX)
 }

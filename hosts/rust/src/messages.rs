@@ -4,6 +4,7 @@ use std::collections::HashSet;
 use stet_repair::{Outcome, Repair, Step};
 
 pub const TOO_MANY: &str = "too many errors, so the rest isn't checked";
+const GAVE_UP: &str = "no repair found, so the rest isn't checked";
 
 /// An error, and a line for each suggestion.
 pub fn describe(error: &SyntaxError, tokens: &[Token]) -> String {
@@ -17,11 +18,14 @@ pub fn describe(error: &SyntaxError, tokens: &[Token]) -> String {
             let shown = distinct(repairs, error.position, tokens);
             lines.extend(shown.into_iter().map(|repair| suggestion(repair, error.position, tokens)))
         }
-        Outcome::OutOfBudget(Some(at)) if *at < rest.len() => lines.push(format!(
-            "no repair found, so skipping to {}:{}",
-            rest[*at].line, rest[*at].column
-        )),
-        _ => lines.push("no repair found, so the rest isn't checked".to_string()),
+        Outcome::OutOfBudget(Some(skip)) => lines.push(match rest.get(*skip) {
+            Some(next) => format!("no repair found, so skipping to {}:{}", next.line, next.column),
+            // The place to resume is the end of the file, so every token that's left is skipped.
+            None => GAVE_UP.to_string(),
+        }),
+        Outcome::OutOfBudget(None) | Outcome::NoRepair | Outcome::Canceled => {
+            lines.push(GAVE_UP.to_string())
+        }
     }
     lines.join("\n  ")
 }
@@ -36,13 +40,17 @@ fn distinct<'a>(repairs: &'a [Repair], position: usize, tokens: &[Token]) -> Vec
     let mut seen = HashSet::new();
     repairs
         .iter()
-        .filter(|each| seen.insert(edited(nearby, back - each.back, &each.steps)))
+        .filter(|each| seen.insert(repaired_tokens(nearby, back - each.back, &each.steps)))
         .collect()
 }
 
 /// The kind and text of each token, after steps that begin at `start`. An inserted name or number
 /// has no text, so it differs from any that was written.
-fn edited<'a>(tokens: &[Token<'a>], start: usize, steps: &[Step]) -> Vec<(Kind, Option<&'a str>)> {
+fn repaired_tokens<'a>(
+    tokens: &[Token<'a>],
+    start: usize,
+    steps: &[Step],
+) -> Vec<(Kind, Option<&'a str>)> {
     let mut written = tokens.iter().map(|token| (token.kind, Some(token.text)));
     let mut result: Vec<_> = written.by_ref().take(start).collect();
     for step in steps {
@@ -61,14 +69,15 @@ fn edited<'a>(tokens: &[Token<'a>], start: usize, steps: &[Step]) -> Vec<(Kind, 
 
 fn suggestion(repair: &Repair, position: usize, tokens: &[Token]) -> String {
     let rest = &tokens[position - repair.back..];
-    let edits = edits(&repair.steps, rest);
+    let wording = describe_steps(&repair.steps, rest);
     match repair.back {
-        0 => format!("try: {edits}"),
-        _ => format!("try: at {}:{}, {edits}", rest[0].line, rest[0].column),
+        0 => format!("try: {wording}"),
+        _ => format!("try: at {}:{}, {wording}", rest[0].line, rest[0].column),
     }
 }
 
-fn edits(steps: &[Step], mut rest: &[Token]) -> String {
+/// Words such as "delete `[`, keep `1`". `rest` begins where the steps do.
+fn describe_steps(steps: &[Step], mut rest: &[Token]) -> String {
     let mut phrases = Vec::new();
     for step in steps {
         let verb = match *step {
