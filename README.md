@@ -1,43 +1,17 @@
 # repair
 
-A library that finds the smallest repairs for a syntax error, for a parser written in Rust. Your parser keeps its grammar, and offers a few callbacks. From the point of failure, or from some tokens before it, the library tries insertions, deletions and ordinary advances in order of cost, and merges searches that reach the same state. It returns a few ranked repairs, or a place to resume if its budget runs out.
+This library helps a parser that's written in Rust give better messages than "unexpected token". When your parser rejects a token, the library finds the cheapest insertions and deletions that let it go on. You can then suggest "try: insert `;`", make that repair, and look for the next error.
 
-## Try it
-hosts/rust/ is a syntax checker for a tiny language. Its src/copies.rs and src/recovery.rs are the parts to copy. It reports a file's first 100 errors, and says so if there are more.
+Your parser keeps its own grammar. It only has to let the library copy a state, feed a token to the copy, and release it.
+
+## Find the repairs for an error
+Build the crate, and add `stet_repair = { path = "dist/rust" }` to your dependencies.
 
 ```sh
 stet build --lib rust repair.stet -o dist/rust
-cargo run --quiet --manifest-path hosts/rust/Cargo.toml -- hosts/rust/samples/mistakes.tiny
-```
-```text
-2:1: unexpected `let`
-  try: insert `;`
-2:31: unexpected `;`
-  try: insert `)`
-  try: at 2:23, insert `)`
-  try: at 2:19, insert `)`
-4:15: unexpected `area`
-  try: insert `,`
-  try: insert `+`
-  try: insert `*`
-5:7: unexpected `=`
-  try: insert a name
-  try: at 5:3, insert `}`, keep `let`, insert a name
-unexpected end of file
-  try: insert `}`
 ```
 
-## Release it
-`stet build` is for trying things, and leaves the claims unproved. To ship the library, make a release, which proves them, runs the Stet tests, and writes the same crate. The first one takes a few minutes.
-
-```sh
-stet release --lib rust repair.stet -o dist/rust
-```
-
-A release can fail where `stet prove` passes, so after a change, commit it and run slow/release.sh. That releases a clean clone, and runs the Rust tests against it.
-
-## Call it
-Build or release it as above, and add `stet_repair = { path = "dist/rust" }` to your dependencies. Number your kinds of token from 0, and give your states ids.
+Number your kinds of token from 0, and say what it costs to insert and to delete each. Then give the library the rest of the input, and the id of your state from just before the rejected token. This is a whole program, with a parser of balanced parentheses.
 
 ```rust
 use std::collections::HashMap;
@@ -81,70 +55,158 @@ impl Parser for Parentheses {
 fn main() -> Result<(), Box<dyn std::error::Error>> {
     // Parsing "())(" failed at the third token. State 0 is the one from just before that.
     let mut parser = Parentheses { states: HashMap::from([(0, 0)]), last_id: 0 };
-    let costs = [TokenCosts::default(), TokenCosts { insert: Some(1), delete: 2 }];
-    let mut search = Search::new(&[CLOSE, OPEN], &costs, &Options::default())?;
+    let rest = [CLOSE, OPEN];
 
-    let is_canceled = || Ok(false);
-    match search.run(0, 100_000, is_canceled, &mut parser)? {
+    // Every edit costs 1, except that deleting ")" costs 2.
+    let costs = [TokenCosts::default(), TokenCosts { insert: Some(1), delete: 2 }];
+    let mut search = Search::new(&rest, &costs, &Options::default())?;
+
+    let (state, budget, is_canceled) = (0, 100_000, || Ok(false));
+    match search.run(state, budget, is_canceled, &mut parser)? {
         Outcome::Repaired(repairs) => {
+            // The best repair inserts "(", keeps ")" and deletes "(", which gives "()()".
             use Step::*;
             assert_eq!(repairs[0].steps, [Insert(OPEN), Advance(CLOSE), Delete(OPEN)]);
+            println!("try: {:?}", repairs[0].steps);
         }
         Outcome::OutOfBudget(Some(skip)) => println!("skip {skip} tokens, and parse on"),
         Outcome::OutOfBudget(None) | Outcome::NoRepair | Outcome::Canceled => println!("give up"),
     }
-
-    // To look back, give the tokens before the rejected one too, and the state from before those.
-    // Here "(()" ended too soon, and state 0 is the one from before the first "(".
-    let (earlier, rest) = ([OPEN, OPEN, CLOSE], []);
-    let mut search = Search::looking_back(&earlier, &rest, &costs, &Options::default())?;
-    let Outcome::Repaired(repairs) = search.run(0, 100_000, is_canceled, &mut parser)? else {
-        panic!("there are repairs")
-    };
-
-    // To make a repair, parse all but the last `back` of the earlier tokens, and take its steps.
-    let starts: Vec<_> = repairs.iter().map(|repair| (repair.back, &repair.steps[0])).collect();
-    let (close, unopen) = (Step::Insert(CLOSE), Step::Delete(OPEN));
-    assert_eq!(starts, [(0, &close), (1, &close), (2, &unopen)]);
-
-    // Name the kinds that your users forget, the best first, to put those repairs ahead of others.
-    let mut search = Search::looking_back(&earlier, &rest, &costs, &Options::default())?;
-    search.set_favorites(&[CLOSE])?;
-    let Outcome::Repaired(repairs) = search.run(0, 100_000, is_canceled, &mut parser)? else {
-        panic!("there are repairs")
-    };
-    let starts: Vec<_> = repairs.iter().map(|repair| (repair.back, &repair.steps[0])).collect();
-    assert_eq!(starts, [(0, &close), (1, &close), (2, &close)]);
     Ok(())
 }
 ```
 
+It prints `try: [Insert(0), Advance(1), Delete(0)]`.
+
+The repairs come best first. A cheaper one always comes before a costlier one. At the same cost, the one with the higher `reach` comes first, which is how far past the rejected token parsing then gets.
+
+The budget is how many tokens the search may feed or delete. If it runs out with no repair, you're told how many tokens to skip, from the rejected one on, for parsing to resume. Until `search.is_finished()`, you can also run the search again from an equal state, and it continues where it stopped. To stop a run early, return `Ok(true)` from `is_canceled`. It then returns `Canceled`, and you can still carry on later.
+
 | Option | Default | What it sets |
 |-|-|-|
 | `required` | 3 | How many tokens the parser has to accept after a repair's last edit, unless it finishes |
-| `lookahead` | 250 | How far past the failure to parse when comparing repairs |
+| `lookahead` | 250 | How far past the rejected token to parse when comparing repairs |
 | `max_repairs` | 3 | The most repairs to return |
 | `extra_cost` | 1 | How much more than the cheapest another repair may cost. It's only shown if it gets further than every cheaper one |
 
-For no limit, set a count or the budget to `1 << 56`. Anything larger, such as `usize::MAX`, is refused.
+## Try the sample checker
+hosts/rust/ is a syntax checker for a tiny language, and its src/copies.rs and src/recovery.rs are the parts to copy. It reports a file's first 100 errors, and says so if there are more.
 
-- **Ranking.** Cheaper repairs come first, then those that get further, then favored ones, and then those that start nearer the rejected token. A `reach` and a place to resume count from that token.
-- **The budget** is how many tokens the search may feed or delete. The edit that uses it up is seen through, as far as the `lookahead` or the `required` tokens. Checking the repairs comes on top, which replays each of them that far, and so does finding a place to resume, which feeds any earlier tokens once, and at most `required` tokens for each position that it tries. So with large options a run can feed far more than its budget. For a limit on time, test a deadline in `is_canceled`.
-- **Canceling.** `is_canceled` is asked at least once for every 64 tokens that are fed, whatever they're fed for, and also while repairs are listed. Once it says yes, the run only releases its copies and returns `Canceled`, and the search isn't finished.
-- **Carrying on.** Until `search.is_finished()`, you can run it again from an equal state, even after a cancellation, and it continues where it stopped. No copy is kept between runs, so a replay or a look ahead that was interrupted starts over. Every run also checks all of its repairs again, which is about 750 tokens with the default options, and the earlier tokens once more for each repair. Runs that are all canceled sooner than that takes may never finish, so to work a little at a time, use a small budget.
-- **Errors end a search.** If a callback returns an error or panics, or a limit that you set with `stet::Limits` stops the run, the `Search` is lost. Later calls on it fail with `ErrorKind::HandleClosed` ("the handle was lost"), so start again with `Search::new`. That goes for `is_canceled` too, so stop a run with `Ok(true)` and not with an error. After `InconsistentParser`, every later run fails the same way.
-- **Copies.** At most two are alive at once, and none after `run` ends, even if a callback returns an error or panics.
-- **Don't build with `--cancelable`.** That adds `time` and `stop_when` to `stet::Limits`, and a run that they stop can leave one copy unreleased. Test your deadline or your flag in `is_canceled`, which never does.
-- **Fingerprints.** If two different states have the same one, repairs may be missed, or the run may fail with `InconsistentParser`. You won't be given one that doesn't work.
-- **Speed.** With the sample checker, using up a budget of 100,000 takes about 20 ms, and more if the state is deep. If its limit of 100 errors is lifted, a million tokens with a thousand errors take 0.6 s, and with ten thousand 9 s. Without looking back, those would take 0.4 s and 3 s, mostly because each search copies the rest of the input. Each run goes over all the ties that were found so far, so a thousand short runs over half a million unmerged ties take 13 s.
+```sh
+cargo run --quiet --manifest-path hosts/rust/Cargo.toml -- hosts/rust/samples/mistakes.tiny
+```
+```text
+2:1: unexpected `let`
+  try: insert `;`
+2:31: unexpected `;`
+  try: insert `)`
+  try: at 2:23, insert `)`
+  try: at 2:19, insert `)`
+4:15: unexpected `area`
+  try: insert `,`
+  try: insert `+`
+  try: insert `*`
+5:7: unexpected `=`
+  try: insert a name
+  try: at 5:3, insert `}`, keep `let`, insert a name
+unexpected end of file
+  try: insert `}`
+```
+
+The next two examples use its parser. To run them, add `tiny = { path = "hosts/rust" }` to your dependencies too.
 
 ## Look back
-A parser often notices a slip late. In `x = 1;` the `let` is missing, but it's `=` that's rejected. `Search::looking_back` takes any number of earlier tokens, as in the example above, and each repair's `back` says how many tokens before the rejected one its steps begin.
+A parser often notices a slip late. In `x = 1;` the `let` is missing, but it's `=` that's rejected. To find such repairs, also give the search some earlier tokens, and run it with your state from before the first of them. About 20 is a good start.
 
-- **Keep an older state.** Run the search with your state from before the first earlier token. If the parser rejects one of them from there, the run fails with `InconsistentParser`. You needn't copy your state at every token: hosts/rust/src/recovery.rs has a second parser that waits behind, and catches up when there's an error.
-- **Edits have to be near each other,** with fewer than `required` accepted tokens between one and the next. That count starts again at the rejected token, so a repair may edit there, or fewer than `required` tokens on, however far back its previous edit was. `f(a, b) < $ 2 { g(); }` gets one repair that inserts `while` and deletes `$`. But two edits among the earlier tokens that are further apart aren't tried, even if they'd be the cheapest repair.
-- **A place to resume** is still for the state just before the rejected token.
-- **It costs budget.** Each earlier token is another place to edit, and each move feeds the earlier tokens again up to its own place, so the work grows with the square of their number. About 20 is a good start. The table has the tokens fed and the time for a whole search with the sample checker's parser.
+```rust
+use stet_repair::{Options, Outcome, Search, Step};
+use tiny::{copies::Copies, grammar::State, lexer::Kind::*, recovery::costs};
+
+fn main() -> Result<(), Box<dyn std::error::Error>> {
+    let earlier = [Name as u32];
+    let rest = [Equals as u32, Number as u32, Semicolon as u32];
+    let mut search = Search::looking_back(&earlier, &rest, &costs(), &Options::default())?;
+
+    let state = State::start(); // This is from before `x`.
+    let outcome = search.run(Copies::ORIGIN, 100_000, || Ok(false), &mut Copies::of(&state))?;
+    let Outcome::Repaired(repairs) = outcome else { panic!("there's a repair") };
+    assert_eq!(repairs[0].steps, [Step::Insert(Let as u32)]);
+    assert_eq!(repairs[0].back, 1);
+    Ok(())
+}
+```
+
+A repair's `back` says how many tokens before the rejected one its steps begin. Of repairs that tie, the one that starts nearer comes first. A `reach` and a place to resume still count from the rejected token, and you still resume from your state just before it.
+
+You needn't copy your state at every token. The sample's src/recovery.rs has a second parser that waits behind, and catches up when there's an error.
+
+## Name your favorites
+Dozens of repairs can fit one error, and the likely one may be left out. So you can name the kinds of token that your users forget, the best first. For `f(a b);` the three repairs insert `,`, `+` and `*`, until `<` is a favorite.
+
+```rust
+use stet_repair::{Options, Outcome, Search, Step};
+use tiny::{copies::Copies, grammar::State, lexer::Kind::*, recovery::costs};
+
+fn main() -> Result<(), Box<dyn std::error::Error>> {
+    let mut state = State::start();
+    assert!([Name, OpenParen, Name].into_iter().all(|kind| state.feed(Some(kind))));
+    let rest = [Name as u32, CloseParen as u32, Semicolon as u32];
+    let mut search = Search::new(&rest, &costs(), &Options::default())?;
+    search.set_favorites(&[Less as u32])?;
+
+    let outcome = search.run(Copies::ORIGIN, 100_000, || Ok(false), &mut Copies::of(&state))?;
+    let Outcome::Repaired(repairs) = outcome else { panic!("there are repairs") };
+    let steps: Vec<_> = repairs.into_iter().map(|repair| repair.steps).collect();
+    assert_eq!(steps, [Less, Comma, Plus].map(|kind| [Step::Insert(kind as u32)]));
+    Ok(())
+}
+```
+
+A repair is favored if its first step inserts a favorite, wherever it starts. Of the repairs that have the same cost and reach, the favored ones come first, in the order of their favorites, and even before those that start nearer. `max_repairs` applies after that, so they can push others off the list. Favorites only settle ties, so give one an `insert` cost that's no higher than those of the edits that it should beat.
+
+Another call replaces the list, even between runs. A kind that's listed twice has its first place, and one whose `insert` is `None` has no effect. One that has no costs is refused with `UnknownFavorite`, which gives the kind.
+
+## What's proved, and what's only tested
+**These are checked on every call.** It's proved that the checks can't be skipped, but only tested that the search passes them.
+- Every repair works. It's replayed on a fresh copy of your state, and its steps have to fit the input. The copy has to accept everything up to the last edit, any tokens left before the rejected one, and then the required tokens or the end of the input.
+- A place to resume works. A copy has to accept the earlier tokens, and then the required tokens from that place, or the end of the input.
+- No repair inserts a token whose `insert` is `None`.
+
+**These are proved,** for one call of `run` or `set_favorites`, whatever your callbacks answer.
+- A repair's cost is the sum of your costs for its edits. Its `reach` is where its replay had a token rejected or finished the input, or the `lookahead` if that's nearer.
+- There are at most `max_repairs` repairs. They're in order of cost, then of reach, and then of favorites.
+- Each copy is released exactly once, and isn't used after that. Your own state is only copied. This covers a run that returns any outcome, including `Canceled`, or fails with `InconsistentParser`.
+- Once a run has fed as many tokens as its budget, earlier ones included, the search begins no new move. This doesn't limit the total.
+- The search merges two of its paths only if it recorded the same point in the input, and the same fingerprint, for both.
+- After `Canceled` or `OutOfBudget` the search isn't finished, and after `NoRepair` it is.
+- `set_favorites` fails just when a favorite has no costs, and then changes nothing. Otherwise it changes only the favorites. It never calls your parser.
+
+**The rest is only tested.** A search that never found anything would satisfy the proofs.
+- The search finds the best repairs, and orders the remaining ties the same way with or without fingerprints. `NoRepair` is right, and the place to resume is the first that works. These are compared on random grammars with a slow model, which tries every sequence of steps whose edits are near enough together. It goes up to a cost of 4 on short inputs, and 2 on inputs of 400 tokens or with 24 earlier ones.
+- Favorites only reorder the repairs, and change no place to resume. When both searches finish, looking back never makes the first repair costlier, or get less far at the same cost.
+- A move is small. It's one deletion, or the insertions of one cost at one place, with the parsing before and after. Deletions count toward the budget, and insertions stop when it's used up.
+- The search records the right points and fingerprints, and merging never makes it feed more. Nothing costlier is tried once there are `max_repairs` repairs. Time and memory stay in proportion to the tokens that are fed.
+- `is_canceled` is asked at least once for every 64 tokens that are fed, and while repairs are listed, and is obeyed at once. A search ends the same way if it's canceled or run a little at a time.
+- At most two copies are alive at once. Each is also released exactly once when a callback fails or panics, or a memory limit is reached.
+- The sample checker and the examples on this page work as shown.
+
+## Limits and warnings
+- **Memory grows with the budget, and with no limit on the repairs the budget doesn't bound it.** On a budget of 100,000, the sample's parser gets 4 million repairs for `f(1 1 1 1 1 1 1 1 1 1 1 1);`, in 2.5 GB.
+- **For no limit, set a count or the budget to `1 << 56`.** Anything larger, such as `usize::MAX`, is refused.
+- **The budget doesn't limit time.** For that, test a deadline in `is_canceled`. The edit that uses up the budget is seen through, as far as the `lookahead` or the `required` tokens, and each repair is then replayed that far. Finding a place to resume has no budget, and feeds up to `required` tokens for each position that it tries. So with large options, a run can feed far more than its budget.
+- **Runs that are always canceled early may never finish,** so to work a little at a time, use a small budget. An interrupted replay or look ahead starts over, and every run checks all of its repairs again. With the default options that's about 750 tokens, and the earlier tokens once more for each repair.
+- **An error ends a search.** If a callback returns an error or panics, even `is_canceled`, or if `stet::Limits` stops the run, the `Search` is lost. Later calls fail with `ErrorKind::HandleClosed`, so start again with a new one. After `InconsistentParser`, every later run fails the same way.
+- **Don't build with `--cancelable`.** It adds `time` and `stop_when` to `stet::Limits`, and a run that they stop can leave one copy unreleased. `is_canceled` never does.
+- **Different states need different fingerprints.** If two have the same one, repairs may be missed, or the run may fail with `InconsistentParser`. You won't be given a repair that doesn't work.
+- **A repair's edits have to be near each other,** with fewer than `required` accepted tokens between one and the next. The count starts again at the rejected token, so a repair may edit there or just after it, however far back its previous edit was. `f(a, b) < $ 2 { g(); }` gets one repair that inserts `while` and deletes `$`. But two edits that are further apart among the earlier tokens aren't tried, even if they'd be the cheapest repair.
+- **Each search copies the rest of the input.** Without its limit of 100 errors, the sample checker takes 0.6 s for a million tokens with a thousand errors, and 9 s with ten thousand. Without looking back, it would take 0.4 s and 3 s. Using up a budget of 100,000 takes it about 20 ms, and more if the state is deep.
+- **Each run goes over all the ties that were found so far.** A thousand short runs over half a million unmerged ties take 13 s.
+
+### When you look back
+- **Your state has to accept the earlier tokens.** If it rejects one, the run fails with `InconsistentParser`, whatever its budget.
+- **Even the smallest budget feeds them all,** once to start the search and once to find a place to resume. A million take 0.3 s and under 300 MB, and `is_canceled` isn't asked for about 0.1 s of that.
+- **A budget that was enough may not be now.** Every cheaper edit is tried at every place before a costlier one, though the nearest places go first. After `OutOfBudget` you can search again without looking back, as the sample checker does.
+- **The work grows with the square of their number,** since each is another place to edit, and each move feeds them again up to its own place. All of that counts toward the budget. The table has the tokens fed and the time for a whole search with the sample's parser.
 
 | Earlier tokens | One `)` is missing | Four are missing |
 |-|-|-|
@@ -153,46 +215,11 @@ A parser often notices a slip late. In `x = 1;` the `let` is missing, but it's `
 | 100 | 10,000, in 1 ms | 340,000, in 35 ms |
 | 1,000 | 770,000, in 50 ms | over 10 million |
 
-- **A budget that was enough may not be now.** Every cheaper edit is tried at every place before a costlier one, though the nearest places go first. After `OutOfBudget` you can search again with `Search::new`, as the sample checker does.
-- **Even the smallest budget feeds them all,** once to start the search and once to find a place to resume. A million take 0.3 s and under 300 MB, and `is_canceled` isn't asked for about 0.1 s of that.
+## Release it
+`stet build` is for trying things, and leaves the claims unproved. To ship the library, make a release, which proves them, runs the Stet tests, and writes the same crate. The first one takes a few minutes.
 
-## Name your favorites
-Dozens of repairs can fit one error, and the likely one may be left out. `search.set_favorites` takes the kinds of token that your users forget, the best first, as in the example above. A search has none until you call it. Here's what the sample checker's parser gets for `f(a b);`.
+```sh
+stet release --lib rust repair.stet -o dist/rust
+```
 
-| Favorites | The three repairs insert |
-|-|-|
-| none | `,` `+` `*` |
-| `<` | `<` `,` `+` |
-| `<` `*` | `<` `*` `,` |
-
-- **A repair is favored if its first step inserts a favorite,** wherever it starts. Its later steps don't count, and nor does deleting a favorite.
-- **Favorites only settle ties.** Of the repairs that have the same cost and reach, the favored ones come first, in the order of their favorites. One that's cheaper, or gets further, still comes before them. So give a favorite an `insert` cost that's no higher than those of the edits that it should beat.
-- **`max_repairs` applies after that,** so a favored repair can push another off the list. The search itself is the same, and so are each repair's cost and reach, and the place to resume.
-- **The list.** A kind that's listed twice has its first place, and one whose `insert` is `None` has no effect. One that has no costs is refused with `UnknownFavorite`, which gives the kind, and the search is left as it was. Another call replaces the list, even between runs.
-
-## How far you can trust it
-**Checked on every call.** It's proved that these checks can't be skipped, but only tested that the search passes them.
-- **A repair works.** Before `run` returns one, it replays it on a fresh copy of your state. The steps have to fit the input. The copy has to accept everything up to the last edit, any tokens left before the rejected one, and then the required tokens or the end of the input.
-- **A place to resume works.** A copy has to accept all of the earlier tokens, and then the required tokens from that place, or the end of the input.
-- **No repair inserts a token whose `insert` is `None`.** The run would fail first.
-
-**Proved.** The proofs are about one call of `run` or `set_favorites`, and take your callbacks' answers as they come. They cover the repairs that you're given. That the right ones were found, and the right ones left out, is only tested.
-- A repair's cost is the sum of your costs for its edits.
-- A repair's `reach` is where its replay had a token rejected, or finished the input, or else the `lookahead` if that's nearer.
-- Cheaper repairs come first, and then those with a higher `reach`. Of those that tie on both, the favored ones come first, in the order that you listed their favorites. The order of the rest is only tested.
-- There are at most `max_repairs` repairs.
-- `set_favorites` fails just when a favorite has no costs, and then changes nothing. Otherwise it changes only the favorites. It never calls your parser.
-- Each copy is released exactly once, and isn't used after that. Your own state is only copied. This is proved for a run that returns an outcome, including `Canceled`, or fails with `InconsistentParser`. The cleanup after a callback's error, a panic or a memory limit is only tested.
-- Once a run has fed as many tokens as its budget, earlier ones included, the search begins no new move. This doesn't limit the total. The move that's under way goes on, and checking the repairs or finding a place to resume comes on top. That a move is small is only tested.
-- Two paths of the search are merged only if it recorded the same point in the input, and the same 64-bit fingerprint, for both. That it records the right ones is only tested.
-- After `Canceled` or `OutOfBudget` the search isn't finished, and after `NoRepair` it is.
-
-**Only tested.** A search that never found anything would satisfy the proofs.
-- The search finds the best repairs, in the same order with or without merging, `NoRepair` is right, and the place to resume is the first that works. These are compared with a model that tries every sequence of steps whose edits are near enough together, on random grammars: up to a cost of 4 on short inputs, and up to 2 on inputs of up to 400 tokens, with up to 10 required. Looking back is compared up to a cost of 3 with 5 earlier tokens, and up to 2 with 24. Examples cover larger costs, counts and distances.
-- Favorites only reorder. With no limit, a finished search gives the same repairs with them as without. With one, it gives the start of that whole list, with or without fingerprints, and however it's split into runs. They change no place to resume. The random grammars have up to three favorites, and one example has a million.
-- When both searches finish, looking back never makes the first repair costlier, or get less far at the same cost. An earlier token that's rejected always fails the run.
-- Merging never makes a whole search feed more, and nothing costlier is tried once there are `max_repairs`. Time and memory stay in proportion to the tokens that are fed, with up to 250,000 repairs.
-- A move is one deletion, or the insertions of one cost at one place, with the parsing before and after. The first move only parses, through all of the earlier tokens. Deletions count toward the budget, and a move's insertions stop when it's used up.
-- `is_canceled` is asked at least once for every 64 tokens, and is obeyed at once. A search ends the same way when it's run a little at a time, or canceled at any step.
-- No more than two copies are alive. Each is released exactly once when a callback fails or panics, or a memory limit is reached, and the search is then lost.
-- The Rust checker. test/hosts.sh builds the library and runs its tests, including the example above.
+`stet test --scripts` runs the Stet tests and the Rust ones. A release can fail where those and `stet prove` pass, so after a change, commit it and run slow/release.sh. That releases a clean clone, and runs the Rust tests against it.

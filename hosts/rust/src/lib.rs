@@ -35,4 +35,4 @@ fn check_up_to(source: &str, budget: usize, limit: usize) -> Result<Vec<String>,
 
 #[cfg(doctest)]
 #[doc = include_str!("../../../README.md")]
-struct ReadmeExample;
+struct ReadmeExamples;
